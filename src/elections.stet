@@ -1,0 +1,32 @@
+// Elections, each with the most that one person may give toward it.
+import error
+import json { Json }
+import sql { Row }
+import server/db { Page, Tx }
+import server/http { Created }
+import server/verbs { Verbs }
+import ./access { Treasurer, Worker }
+import ./ids { ElectionId }
+import ./values { Cents, Paging, Words }
+
+pub fn add_routes(edit router: http.Router<Text>) {
+  router.read("GET /elections", list_elections)
+  router.change("POST /elections", add_election)
+}
+
+pub data Election is Json, Row { id: ElectionId, name: Text, limit_cents: Cents }
+
+fn list_elections(_: Worker, paging: Paging) -> Page<Election> {
+  rows: sql.Rows<Election> = "select * from election"
+  db.page<Election>(rows, "id", paging.page())
+}
+
+data NewElection is Json { name: Words, limit_cents: Cents }
+
+fn add_election(_: Treasurer, edit tx: Tx, new: NewElection) -> Created<Election> {
+  added = tx.execute_one<Election>("""
+    insert into election (name, limit_cents) values ({new.name}, {new.limit_cents})
+    on conflict (name) do nothing returning *
+    """)
+  Created(added else fail error.conflict("An election already has that name.", code: "name_taken"))
+}

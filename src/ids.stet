@@ -1,0 +1,12 @@
+// Each table's ids have their own type, so that a gift's can't be used as a donor's.
+import server/row_ids { Id }
+import server/tables
+
+pub type ElectionId = Id<Elections>
+pub type Elections {}
+Elections is tables.Shared { name = "election" }
+
+pub Elections is row_ids.Table {
+  Key = Int
+  fn column() -> row_ids.Column { Elections.whole().ids_in("id") }
+}

@@ -1,0 +1,46 @@
+// Helpers for tests that run the real server beside an empty database, on a simulated network and
+// clock. The clock starts on 2027-03-01.
+import json
+import keys { FakeKeys }
+import server/db { Schema }
+import server/scenarios { Reply, TestClient, as_user }
+import server/test_db
+import ./database
+import ./main
+
+const admin_token: Str = "the treasurer's token for tests"
+
+// The test database accepts any client, so its password is empty.
+pub fn test_keys() -> FakeKeys {
+  FakeKeys.with_keys([("DATABASE_URL", "".bytes), ("ADMIN_TOKEN", admin_token.bytes)])
+}
+
+pub fn with_token(name: Str, token: Str) -> TestClient {
+  as_user(name).with_header("authorization", "Bearer {token}")
+}
+
+pub fn treasurer() -> TestClient { with_token("treasurer", admin_token) }
+
+// The scene gets a volunteer, whose account is 2. Election 1 has a limit of 1,000 cents.
+pub fn with_campaign(scene: fn(TestClient)) {
+  test_db.run(main.main, database.Migrations.steps, () => {
+    id = created(treasurer().post("/accounts", `{"name":"Val","role":"volunteer"}`))
+    token = treasurer().post("/accounts/{id}/token", "").text_at("token")
+    _ = add_election("Primary", 1000)
+    scene(with_token("volunteer", token))
+  })
+}
+
+// Returns the id of what the request added.
+pub fn created(reply: Reply) -> Int {
+  expect reply.status() == 201
+  reply.int_at("id")
+}
+
+// Returns the status and the code of an error, as in "409 name_taken".
+pub fn refusal(reply: Reply) -> Text { "{reply.status()} {reply.text_at("code")}" }
+
+pub fn add_election(name: Str, limit_cents: Int) -> Int {
+  body = json.object().put("name", name).put("limit_cents", limit_cents).finish()
+  created(treasurer().post("/elections", body))
+}

@@ -1,0 +1,15 @@
+// The kinds of value that requests carry. Their ranges are tested as a request is read.
+import unicode
+import server/owned
+
+const max_cents = 100_000_000_000  // A billion dollars, so that totals are far from overflowing.
+
+pub type Cents = Int where 0 <= it <= max_cents
+pub type PositiveCents = Int where 1 <= it <= max_cents
+
+pub type Words = Text
+  where it.char_count() <= 300 and not unicode.trim(it).is_empty(),
+    "must have 1 to 300 characters, and not be blank"
+
+// Reads a list's `after` and `limit` from the query string.
+pub type Paging = owned.Wanted<500>
