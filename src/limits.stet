@@ -1,0 +1,67 @@
+// Which of a person's gifts are over a limit, and by how much.
+import sql { Row }
+import time { Date }
+import ./values { Cents }
+
+// One part of a gift, less what has been refunded of it.
+pub data Holding is Row { received_on: Date, gift_id: Int, part_id: Int, cents: Cents }
+
+// Gifts of the same day count in the order that they were entered.
+fn Holding.place(self) -> (Int, Int, Int) { (@received_on.day_number(), @gift_id, @part_id) }
+
+spec fn total(holdings: [Holding]) -> Int { holdings.sum(holding => holding.cents) }
+
+pub data Assessed { holding: Holding, excess: Cents }
+
+// Takes all that the campaign holds from one person for one election, in any order.
+pub fn assess(holdings: [Holding], limit: Cents) -> List<Assessed> {
+  // Each holding is assessed once.
+  claim is_permutation(result.map(each => each.holding), holdings)
+
+  // What's to be refunded is exactly what's over the limit.
+  claim result.sum(each => each.excess) == max(total(holdings) - limit, 0)
+
+  // No gift is refunded more than the campaign holds of it.
+  claim every each in result { each.excess <= each.holding.cents }
+
+  // A gift is touched only if every later one is refunded in full.
+  claim every earlier in result {
+    every later in result {
+      if earlier.excess > 0 and earlier.holding.place() < later.holding.place() {
+        later.excess == later.holding.cents
+      }
+    }
+  }
+
+  in_order = holdings.sorted_by(holding => holding.place())
+  var assessed = List<Assessed>(), room: Cents = limit
+  for at, holding in in_order {
+    invariant assessed.map(each => each.holding) == in_order[..at]
+    invariant room == max(limit - total(in_order[..at]), 0)
+    invariant assessed.sum(each => each.excess) == max(total(in_order[..at]) - limit, 0)
+    invariant every each in assessed { each.excess == 0 or room == 0 }
+    invariant every i in 0..at {
+      every j in i + 1..at {
+        assessed[i].excess == 0 or assessed[j].excess == in_order[j].cents
+      }
+    }
+
+    kept = min(holding.cents, room)
+    room -= kept
+    assessed.push(Assessed { holding, excess: holding.cents - kept })
+  }
+
+  assessed
+}
+
+// How much more a person may give, when the campaign already holds `held` of theirs.
+pub fn allowance(held: Int, limit: Cents) -> Int {
+  claim result >= 0
+
+  // A further gift stays within the limit exactly if it's within the allowance.
+  claim every gift: Int {
+    if gift > 0 { (gift <= result) == (held + gift <= limit) }
+  }
+
+  max(limit - held, 0)
+}
