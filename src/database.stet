@@ -8,7 +8,7 @@ pub type Migrations {}
 // At startup the server runs any of these steps that it hasn't run before. To change a table, add a
 // step at the end, and never edit one that has run.
 pub Migrations is db.Schema {
-  plain = tables.plain(["election"])
+  plain = tables.plain(["election", "donor"])
 
   steps = [
     db.app_id("b5badab713154ebb"),
@@ -31,6 +31,22 @@ pub Migrations is db.Schema {
           id bigserial primary key,
           name text not null unique,
           limit_cents bigint not null check (limit_cents >= 0))
+        """,
+    ),
+    // kept_id is the record that stands for this one's person, if that's another.
+    db.step(
+      "create_donor",
+      """
+        create table donor (
+          id bigserial primary key,
+          kept_id bigint references donor check (kept_id <> id),
+          person_id bigint not null generated always as (coalesce(kept_id, id)) stored,
+          name text not null,
+          address text,
+          occupation text,
+          employer text);
+        create index on donor (kept_id, id);
+        create index on donor (person_id)
         """,
     ),
   ]

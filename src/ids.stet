@@ -10,3 +10,12 @@ pub Elections is row_ids.Table {
   Key = Int
   fn column() -> row_ids.Column { Elections.whole().ids_in("id") }
 }
+
+pub type DonorId = Id<Donors>
+pub type Donors {}
+Donors is tables.Shared { name = "donor" }
+
+pub Donors is row_ids.Table {
+  Key = Int
+  fn column() -> row_ids.Column { Donors.whole().ids_in("id") }
+}

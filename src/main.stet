@@ -14,11 +14,13 @@ import server/http
 import ./access { Role }
 import ./accounts
 import ./database
+import ./donors
 import ./elections
 
 fn add_routes(edit router: http.Router<Text>) {
   accounts.add_routes(edit router)
   elections.add_routes(edit router)
+  donors.add_routes(edit router)
   router.health("/healthz", () => true)
 }
 

@@ -44,3 +44,7 @@ pub fn add_election(name: Str, limit_cents: Int) -> Int {
   body = json.object().put("name", name).put("limit_cents", limit_cents).finish()
   created(treasurer().post("/elections", body))
 }
+
+pub fn enter_donor(by: TestClient, name: Str) -> Int {
+  created(by.post("/donors", json.object().put("name", name).finish()))
+}

@@ -1,0 +1,100 @@
+// A donor is a record as a volunteer entered it. A person is all of the records that are known to
+// be one supporter, and goes by the id of the record that was kept for them.
+import error
+import json { Json }
+import sql { Row }
+import server/db { Page, Tx }
+import server/http { Created }
+import server/row
+import server/verbs { Verbs }
+import ./access { Worker }
+import ./ids { DonorId }
+import ./values { Paging, Words }
+
+pub fn add_routes(edit router: http.Router<Text>) {
+  router.read("GET /donors", list_people)
+  router.change("POST /donors", add_donor)
+  router.change("PATCH /donors/:id", correct_donor)
+}
+
+pub data Donor is Json, Row {
+  id: DonorId,
+  person_id: DonorId,
+  name: Words,
+  address: Words?,
+  occupation: Words?,
+  employer: Words?,
+}
+
+pub data Person is Json, Row {
+  id: DonorId,
+  name: Text,
+  address: Text?,
+  occupation: Text?,
+  employer: Text?,
+}
+
+pub fn find(edit tx: Tx, id: DonorId) -> Donor {
+  tx.one<Donor>("select * from donor where id = {id}")
+    else fail error.not_found("There's no donor {id}.")
+}
+
+// A detail that the kept record lacks comes from the newest of the person's records that has it.
+pub fn people() -> sql.Rows<Person> {
+  """
+    select kept.id, kept.name,
+      coalesce(kept.address, (
+        select other.address from donor other
+        where other.kept_id = kept.id and other.address is not null
+        order by other.id desc limit 1)) as address,
+      coalesce(kept.occupation, (
+        select other.occupation from donor other
+        where other.kept_id = kept.id and other.occupation is not null
+        order by other.id desc limit 1)) as occupation,
+      coalesce(kept.employer, (
+        select other.employer from donor other
+        where other.kept_id = kept.id and other.employer is not null
+        order by other.id desc limit 1)) as employer
+    from donor kept where kept.kept_id is null
+    """
+}
+
+data Search is http.Query { name: Text? = none, missing_details: Bool? = none }
+
+fn list_people(_: Worker, search: Search, paging: Paging) -> Page<Person> {
+  var rows = people()
+  if search.name is some(name) {
+    rows = rows.where("""
+      id in (
+        select named.person_id from donor named
+        where named.name ilike '%' || {db.escape_like(name)} || '%')
+      """)
+  }
+
+  if search.missing_details is some(is_missing) {
+    rows = rows.where("(address is null or occupation is null or employer is null) = {is_missing}")
+  }
+
+  db.page<Person>(rows, "id", paging.page())
+}
+
+data Details is Json { name: Words, address: Words?, occupation: Words?, employer: Words? }
+
+fn add_donor(_: Worker, edit tx: Tx, new: Details) -> Created<Donor> {
+  Created(row.required(tx.execute_one<Donor>("""
+    insert into donor (name, address, occupation, employer)
+    values ({new.name}, {new.address}, {new.occupation}, {new.employer}) returning *
+    """)))
+}
+
+fn correct_donor(_: Worker, edit tx: Tx, id: DonorId, patch: http.Patch<Details>) -> Donor {
+  Donor { name, address, occupation, employer, .. } = find(edit tx, id)
+  new = patch.applied_to(Details { name, address, occupation, employer })
+  tx.execute("""
+    update donor
+    set name = {new.name}, address = {new.address}, occupation = {new.occupation},
+      employer = {new.employer}
+    where id = {id}
+    """)
+  find(edit tx, id)
+}
