@@ -1,5 +1,6 @@
 // The tables, and the rules that the database keeps whichever route writes to it.
 import server/db
+import server/db_rules
 import server/idempotency_sql
 import server/tables
 
@@ -8,7 +9,7 @@ pub type Migrations {}
 // At startup the server runs any of these steps that it hasn't run before. To change a table, add a
 // step at the end, and never edit one that has run.
 pub Migrations is db.Schema {
-  plain = tables.plain(["election", "donor"])
+  plain = tables.plain(["election", "donor", "gift", "part"])
 
   steps = [
     db.app_id("b5badab713154ebb"),
@@ -48,6 +49,31 @@ pub Migrations is db.Schema {
         create index on donor (kept_id, id);
         create index on donor (person_id)
         """,
+    ),
+    db.step(
+      "create_gift",
+      """
+        create table gift (
+          id bigserial primary key,
+          donor_id bigint not null references donor,
+          election_id bigint not null references election,
+          received_on date not null,
+          cents bigint not null check (cents > 0),
+          entered_by bigint not null references account);
+        create index on gift (received_on, id);
+        create table part (
+          id bigserial primary key,
+          gift_id bigint not null references gift,
+          donor_id bigint not null references donor,
+          cents bigint not null check (cents >= 0),
+          unique (gift_id, donor_id));
+        create index on part (donor_id)
+        """,
+    ),
+    db_rules.always(
+      "parts_total_gift",
+      "gift",
+      "cents = (select sum(part.cents) from part where part.gift_id = gift.id)",
     ),
   ]
 }

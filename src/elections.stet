@@ -16,6 +16,11 @@ pub fn add_routes(edit router: http.Router<Text>) {
 
 pub data Election is Json, Row { id: ElectionId, name: Text, limit_cents: Cents }
 
+pub fn find(edit tx: Tx, id: ElectionId) -> Election {
+  tx.one<Election>("select * from election where id = {id}")
+    else fail error.not_found("There's no election {id}.")
+}
+
 fn list_elections(_: Worker, paging: Paging) -> Page<Election> {
   rows: sql.Rows<Election> = "select * from election"
   db.page<Election>(rows, "id", paging.page())

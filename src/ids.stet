@@ -19,3 +19,12 @@ pub Donors is row_ids.Table {
   Key = Int
   fn column() -> row_ids.Column { Donors.whole().ids_in("id") }
 }
+
+pub type GiftId = Id<Gifts>
+pub type Gifts {}
+Gifts is tables.Shared { name = "gift" }
+
+pub Gifts is row_ids.Table {
+  Key = Int
+  fn column() -> row_ids.Column { Gifts.whole().ids_in("id") }
+}

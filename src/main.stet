@@ -3,6 +3,7 @@
 //
 // What must never happen, and what stops it:
 // - A volunteer does the treasurer's work. Each such handler takes a `Treasurer`.
+// - A gift's parts don't total its amount. The database refuses to commit that.
 
 import cores
 import keys
@@ -16,11 +17,13 @@ import ./accounts
 import ./database
 import ./donors
 import ./elections
+import ./gifts
 
 fn add_routes(edit router: http.Router<Text>) {
   accounts.add_routes(edit router)
   elections.add_routes(edit router)
   donors.add_routes(edit router)
+  gifts.add_routes(edit router)
   router.health("/healthz", () => true)
 }
 

@@ -2,6 +2,7 @@
 // clock. The clock starts on 2027-03-01.
 import json
 import keys { FakeKeys }
+import sql
 import server/db { Schema }
 import server/scenarios { Reply, TestClient, as_user }
 import server/test_db
@@ -47,4 +48,22 @@ pub fn add_election(name: Str, limit_cents: Int) -> Int {
 
 pub fn enter_donor(by: TestClient, name: Str) -> Int {
   created(by.post("/donors", json.object().put("name", name).finish()))
+}
+
+pub fn send_gift(by: TestClient, donor: Int, cents: Int, day: Str, election: Int = 1) -> Reply {
+  body = json.object().put("donor_id", donor).put("election_id", election)
+  by.post("/gifts", body.put("received_on", day).put("cents", cents).finish())
+}
+
+pub fn give(by: TestClient, donor: Int, cents: Int, day: Str, election: Int = 1) -> Int {
+  created(send_gift(by, donor, cents, day, election))
+}
+
+// Goes around the server, and returns whether the named rule or constraint stopped the statement.
+pub fn database_refuses(rule: Str, statement: sql.Statement) -> Bool {
+  with db.Pool = db.new_pool(), db.Db = test_db.of_scene() {
+    db.transaction(tx => tx.execute(statement)) catch e { return e.detail().contains(rule) }
+  }
+
+  false
 }

@@ -1,0 +1,77 @@
+// Gifts, and the parts of each that are attributed to donors. A part stays on the record that it
+// was entered under, even through a merge, so that a separation can give it back.
+import error
+import format
+import json { Json }
+import sql { Row }
+import time { Date }
+import server/db { Page, Tx }
+import server/http { Created }
+import server/row
+import server/verbs { Verbs }
+import ./access { Worker }
+import ./calendar
+import ./donors
+import ./elections
+import ./ids { DonorId, ElectionId, GiftId }
+import ./values { Cents, Paging, PositiveCents }
+
+pub fn add_routes(edit router: http.Router<Text>) {
+  router.read("GET /gifts", list_gifts)
+  router.query("GET /gifts/:id", show_gift)
+  router.change("POST /gifts", add_gift)
+}
+
+pub data Gift is Json, Row {
+  id: GiftId,
+  donor_id: DonorId,  // The record that it was entered under.
+  election_id: ElectionId,
+  received_on: Date,
+  cents: PositiveCents,
+  entered_by: Int,
+}
+
+data Part is Json, Row { donor_id: DonorId, cents: Cents }
+data GiftWithParts is Json { gift: format.Flat<Gift>, parts: List<Part> }
+
+pub fn find(edit tx: Tx, id: GiftId) -> Gift {
+  tx.one<Gift>("select * from gift where id = {id}")
+    else fail error.not_found("There's no gift {id}.")
+}
+
+fn parts_of(edit tx: Tx, id: GiftId) -> List<Part> {
+  tx.all<Part>("select * from part where gift_id = {id} and cents > 0 order by id")
+}
+
+fn with_parts(edit tx: Tx, id: GiftId) -> GiftWithParts {
+  GiftWithParts { gift: format.Flat(find(edit tx, id)), parts: parts_of(edit tx, id) }
+}
+
+fn list_gifts(_: Worker, paging: Paging) -> Page<Gift> {
+  rows: sql.Rows<Gift> = "select * from gift"
+  db.page<Gift>(rows, "received_on, id", paging.page())
+}
+
+fn show_gift(_: Worker, edit tx: Tx, id: GiftId) -> GiftWithParts { with_parts(edit tx, id) }
+
+data NewGift is Json {
+  donor_id: DonorId,
+  election_id: ElectionId,
+  received_on: Date,
+  cents: PositiveCents,
+}
+
+// A gift over the limit is entered like any other, since the money has already arrived.
+fn add_gift(worker: Worker, edit tx: Tx, new: NewGift) -> Created<GiftWithParts> {
+  calendar.refuse_future("received_on", new.received_on)
+  donor = donors.find(edit tx, new.donor_id)
+  election = elections.find(edit tx, new.election_id)
+
+  id = row.required(tx.execute_one<GiftId>("""
+    insert into gift (donor_id, election_id, received_on, cents, entered_by)
+    values ({donor.id}, {election.id}, {new.received_on}, {new.cents}, {access.account_id(worker)})
+    returning id
+    """))
+  tx.execute("insert into part (gift_id, donor_id, cents) values ({id}, {donor.id}, {new.cents})")
+  Created(with_parts(edit tx, id))
+}

@@ -1,0 +1,55 @@
+import keys
+import server/scenarios
+import ./scene {
+  created, database_refuses, enter_donor, give, refusal, send_gift, test_keys, with_campaign,
+}
+
+with scenarios
+with Keys, keys.KeyChecks = test_keys()
+
+test "a new gift is attributed wholly to its donor" {
+  with_campaign(volunteer => {
+    id = give(volunteer, enter_donor(volunteer, "Ann"), 250, "2027-01-05")
+    gift = volunteer.get("/gifts/{id}")
+    expect gift.int_at("cents") == 250 and gift.int_at("entered_by") == 2
+    expect gift.json_at("parts") == `[{"donor_id":1,"cents":250}]`
+  })
+}
+
+test "gifts are listed in date order" {
+  with_campaign(volunteer => {
+    ann = enter_donor(volunteer, "Ann")
+    for day in ["2027-02-01", "2027-01-01"] { _ = give(volunteer, ann, 100, day) }
+
+    first = volunteer.get("/gifts?limit=1")
+    expect first.int_at("items.0.id") == 2
+    expect volunteer.get("/gifts?after={first.text_at("next")}").int_at("items.0.id") == 1
+  })
+}
+
+test "a gift needs a known donor, an amount in range and a day that has come" {
+  with_campaign(volunteer => {
+    ann = enter_donor(volunteer, "Ann")
+    expect send_gift(volunteer, 9, 100, "2027-01-05").status() == 404
+    for cents in [0, -1, 100_000_000_001] {
+      expect send_gift(volunteer, ann, cents, "2027-01-05").status() == 400
+    }
+
+    for day in ["2027-02-30", "0000-01-01"] {
+      expect send_gift(volunteer, ann, 100, day).status() == 400
+    }
+
+    expect refusal(send_gift(volunteer, ann, 100, "2027-03-02")) == "400 future_date"
+    expect volunteer.get("/gifts").int_at("items.size") == 0
+    expect send_gift(volunteer, ann, 100_000_000_000, "2027-03-01").status() == 201
+  })
+}
+
+test "the database refuses parts that don't total their gift" {
+  with_campaign(volunteer => {
+    _ = give(volunteer, enter_donor(volunteer, "Ann"), 250, "2027-01-05")
+    expect database_refuses("parts_total_gift", "update part set cents = 249")
+    expect database_refuses("parts_total_gift", "update gift set cents = 251")
+    expect database_refuses("parts_total_gift", "delete from part")
+  })
+}
