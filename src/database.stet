@@ -9,7 +9,7 @@ pub type Migrations {}
 // At startup the server runs any of these steps that it hasn't run before. To change a table, add a
 // step at the end, and never edit one that has run.
 pub Migrations is db.Schema {
-  plain = tables.plain(["election", "donor", "gift", "part"])
+  plain = tables.plain(["election", "donor", "gift", "part", "refund"])
 
   steps = [
     db.app_id("b5badab713154ebb"),
@@ -74,6 +74,20 @@ pub Migrations is db.Schema {
       "parts_total_gift",
       "gift",
       "cents = (select sum(part.cents) from part where part.gift_id = gift.id)",
+    ),
+    db.step(
+      "create_refund",
+      """
+        create table refund (
+          id bigserial primary key,
+          part_id bigint not null references part,
+          cents bigint not null check (cents > 0),
+          status text not null default 'open' check (status in ('open', 'canceled', 'paid')),
+          opened_at timestamptz not null default now());
+        create unique index one_open_refund on refund (part_id) where status = 'open';
+        create index on refund (part_id);
+        create index on refund (status, id)
+        """,
     ),
   ]
 }

@@ -6,12 +6,14 @@ import server/db { Page, Tx }
 import server/http { Created }
 import server/verbs { Verbs }
 import ./access { Treasurer, Worker }
-import ./ids { ElectionId }
+import ./ids { DonorId, ElectionId }
+import ./recheck
 import ./values { Cents, Paging, Words }
 
 pub fn add_routes(edit router: http.Router<Text>) {
   router.read("GET /elections", list_elections)
   router.change("POST /elections", add_election)
+  router.change("PUT /elections/:id/limit", change_limit)
 }
 
 pub data Election is Json, Row { id: ElectionId, name: Text, limit_cents: Cents }
@@ -34,4 +36,25 @@ fn add_election(_: Treasurer, edit tx: Tx, new: NewElection) -> Created<Election
     on conflict (name) do nothing returning *
     """)
   Created(added else fail error.conflict("An election already has that name.", code: "name_taken"))
+}
+
+data NewLimit is Json { limit_cents: Cents }
+
+fn change_limit(_: Treasurer, edit tx: Tx, id: ElectionId, new: NewLimit) -> Election {
+  before = find(edit tx, id)
+  tx.execute("update election set limit_cents = {new.limit_cents} where id = {id}")
+
+  // Someone who is within both the old limit and the new one has no task under either.
+  affected = tx.all<DonorId>("""
+    select donor.person_id
+    from gift
+    join part on part.gift_id = gift.id
+    join donor on donor.id = part.donor_id
+    where gift.election_id = {id}
+    group by donor.person_id
+    having sum(part.cents) > {min(before.limit_cents, new.limit_cents)}
+    """)
+  for batch in affected.chunks(500) { recheck.people(edit tx, batch) }
+
+  Election { ..before, limit_cents: new.limit_cents }
 }

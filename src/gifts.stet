@@ -14,6 +14,7 @@ import ./calendar
 import ./donors
 import ./elections
 import ./ids { DonorId, ElectionId, GiftId }
+import ./recheck
 import ./values { Cents, Paging, PositiveCents }
 
 pub fn add_routes(edit router: http.Router<Text>) {
@@ -73,5 +74,6 @@ fn add_gift(worker: Worker, edit tx: Tx, new: NewGift) -> Created<GiftWithParts>
     returning id
     """))
   tx.execute("insert into part (gift_id, donor_id, cents) values ({id}, {donor.id}, {new.cents})")
+  recheck.people(edit tx, [donor.person_id])
   Created(with_parts(edit tx, id))
 }

@@ -4,6 +4,8 @@
 // What must never happen, and what stops it:
 // - A volunteer does the treasurer's work. Each such handler takes a `Treasurer`.
 // - A gift's parts don't total its amount. The database refuses to commit that.
+// - An excess has no refund task, or has one on the wrong gift. `limits.assess` is proved, and each
+//   change that could move an excess calls `recheck.people` before it commits.
 
 import cores
 import keys
@@ -18,12 +20,14 @@ import ./database
 import ./donors
 import ./elections
 import ./gifts
+import ./refunds
 
 fn add_routes(edit router: http.Router<Text>) {
   accounts.add_routes(edit router)
   elections.add_routes(edit router)
   donors.add_routes(edit router)
   gifts.add_routes(edit router)
+  refunds.add_routes(edit router)
   router.health("/healthz", () => true)
 }
 

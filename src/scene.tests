@@ -67,3 +67,21 @@ pub fn database_refuses(rule: Str, statement: sql.Statement) -> Bool {
 
   false
 }
+
+pub fn set_limit(limit_cents: Int, election: Int = 1) {
+  body = json.object().put("limit_cents", limit_cents).finish()
+  expect treasurer().put("/elections/{election}/limit", body).status() == 200
+}
+
+// Returns the paths of the items in one of a reply's lists.
+pub fn paths_in(reply: Reply, list: Str) -> List<Text> {
+  List.filled_by(reply.int_at("{list}.size"), i => "{list}.{i}")
+}
+
+// Returns each open task's gift and cents, in order of gift.
+pub fn open_refunds() -> List<(Int, Int)> {
+  open = treasurer().get("/refunds?status=open")
+  paths_in(open, "items")
+    .map(at => (open.int_at("{at}.gift_id"), open.int_at("{at}.cents")))
+    .sorted()
+}

@@ -1,0 +1,57 @@
+import keys
+import tasks
+import server/scenarios
+import ./scene {
+  add_election, enter_donor, give, open_refunds, set_limit, test_keys, with_campaign,
+}
+
+with scenarios
+with Keys, keys.KeyChecks = test_keys()
+
+test "a gift that's entered late pushes the excess onto the gifts dated after it" {
+  with_campaign(volunteer => {
+    ann = enter_donor(volunteer, "Ann")
+    january = give(volunteer, ann, 700, "2027-01-10")
+    february = give(volunteer, ann, 300, "2027-02-10")
+    expect open_refunds() == []
+
+    _ = give(volunteer, ann, 450, "2026-12-10")
+    expect open_refunds() == [(january, 150), (february, 300)]
+  })
+}
+
+test "each person has a limit of their own in each election" {
+  with_campaign(volunteer => {
+    (ann, bo) = (enter_donor(volunteer, "Ann"), enter_donor(volunteer, "Bo"))
+    for donor in [ann, bo] { _ = give(volunteer, donor, 1000, "2027-01-10") }
+    over = give(volunteer, ann, 501, "2027-01-01", add_election("General", 500))
+    expect open_refunds() == [(over, 1)]
+  })
+}
+
+test "a new limit opens and cancels tasks, and leaves alone those that are still right" {
+  with_campaign(volunteer => {
+    ann = enter_donor(volunteer, "Ann")
+    first = give(volunteer, ann, 900, "2027-01-10")
+    second = give(volunteer, ann, 100, "2027-01-11")
+    expect volunteer.put("/elections/1/limit", `{"limit_cents":1}`).status() == 403
+
+    set_limit(800)
+    expect open_refunds() == [(first, 100), (second, 100)]
+
+    set_limit(700)
+    expect open_refunds() == [(first, 200), (second, 100)]
+    expect volunteer.get("/refunds?status=canceled").int_at("items.size") == 1
+
+    set_limit(1000)
+    expect open_refunds() == []
+  })
+}
+
+test "gifts that are entered at the same time are counted together" {
+  with_campaign(volunteer => {
+    ann = enter_donor(volunteer, "Ann")
+    given = tasks.map_index(4, i => give(volunteer, ann, 400, "2027-01-1{i}"))
+    expect open_refunds() == [(given[2], 200), (given[3], 400)].sorted()
+  })
+}
