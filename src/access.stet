@@ -36,8 +36,8 @@ pub fn sign_in(request: http.SignInRequest, admin_token: keys.Key) -> auth.SignI
   })
 }
 
-pub fn account_id(worker: Worker) -> Int {
-  worker.id.to_int() else panic("sign_in gives each caller their account's number")
+pub fn account_id(caller_id: Str) -> Int {
+  caller_id.to_int() else panic("sign_in gives each caller their account's number")
 }
 
 pub type Accounts {}

@@ -89,5 +89,32 @@ pub Migrations is db.Schema {
         create index on refund (status, id)
         """,
     ),
+    db.step(
+      "pay_refunds",
+      """
+        alter table refund
+          add paid_on date,
+          add paid_by bigint references account,
+          add constraint paid_refund_has_day check ((status = 'paid') = (paid_on is not null));
+        alter table part add refunded_cents bigint not null default 0
+        """,
+    ),
+    db_rules.on_update(
+      "refund_is_closed_once",
+      "refund",
+      "old.status = 'open' and new.cents = old.cents and new.part_id = old.part_id",
+    ),
+    db_rules.always(
+      "refunds_fit_part",
+      "part",
+      """
+        refunded_cents = (
+          select coalesce(sum(refund.cents), 0) from refund
+          where refund.part_id = part.id and refund.status = 'paid')
+        and cents - refunded_cents >= (
+          select coalesce(sum(refund.cents), 0) from refund
+          where refund.part_id = part.id and refund.status = 'open')
+        """,
+    ),
   ]
 }

@@ -32,7 +32,7 @@ pub data Gift is Json, Row {
   entered_by: Int,
 }
 
-data Part is Json, Row { donor_id: DonorId, cents: Cents }
+data Part is Json, Row { donor_id: DonorId, cents: Cents, refunded_cents: Cents }
 data GiftWithParts is Json { gift: format.Flat<Gift>, parts: List<Part> }
 
 pub fn find(edit tx: Tx, id: GiftId) -> Gift {
@@ -70,7 +70,7 @@ fn add_gift(worker: Worker, edit tx: Tx, new: NewGift) -> Created<GiftWithParts>
 
   id = row.required(tx.execute_one<GiftId>("""
     insert into gift (donor_id, election_id, received_on, cents, entered_by)
-    values ({donor.id}, {election.id}, {new.received_on}, {new.cents}, {access.account_id(worker)})
+    values ({donor.id}, {election.id}, {new.received_on}, {new.cents}, {access.account_id(worker.id)})
     returning id
     """))
   tx.execute("insert into part (gift_id, donor_id, cents) values ({id}, {donor.id}, {new.cents})")

@@ -12,7 +12,7 @@ test "a new gift is attributed wholly to its donor" {
     id = give(volunteer, enter_donor(volunteer, "Ann"), 250, "2027-01-05")
     gift = volunteer.get("/gifts/{id}")
     expect gift.int_at("cents") == 250 and gift.int_at("entered_by") == 2
-    expect gift.json_at("parts") == `[{"donor_id":1,"cents":250}]`
+    expect gift.json_at("parts") == `[{"donor_id":1,"cents":250,"refunded_cents":0}]`
   })
 }
 

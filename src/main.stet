@@ -6,6 +6,8 @@
 // - A gift's parts don't total its amount. The database refuses to commit that.
 // - An excess has no refund task, or has one on the wrong gift. `limits.assess` is proved, and each
 //   change that could move an excess calls `recheck.people` before it commits.
+// - Someone is refunded twice, or more than they gave. The database lets a part have one open task,
+//   makes a paid task final, and keeps a part's refunds within its cents.
 
 import cores
 import keys

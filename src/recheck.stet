@@ -16,7 +16,7 @@ data Task is Row { part_id: Int, cents: Cents }
 pub fn people(edit tx: Tx, person_ids: [DonorId]) {
   counted = tx.all<Counted>("""
     select donor.person_id, gift.election_id, election.limit_cents,
-      gift.received_on, part.gift_id, part.id as part_id, part.cents
+      gift.received_on, part.gift_id, part.id as part_id, part.cents - part.refunded_cents as cents
     from donor
     join part on part.donor_id = donor.id
     join gift on gift.id = part.gift_id

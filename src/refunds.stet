@@ -1,14 +1,21 @@
 // Refund tasks. Only recheck.stet opens or cancels one.
+import error
 import json { Json }
 import sql { Row }
-import server/db { Page }
+import time { Date }
+import server/db { Page, Tx }
 import server/http
 import server/verbs { Verbs }
-import ./access { Worker }
+import ./access { Treasurer, Worker }
+import ./calendar
+import ./gifts
 import ./ids { DonorId, ElectionId, GiftId }
 import ./values { Cents, Paging }
 
-pub fn add_routes(edit router: http.Router<Text>) { router.read("GET /refunds", list_refunds) }
+pub fn add_routes(edit router: http.Router<Text>) {
+  router.read("GET /refunds", list_refunds)
+  router.change("POST /refunds/:id/pay", pay_refund)
+}
 
 pub type Status = open | canceled | paid
 pub Status is Json
@@ -22,6 +29,8 @@ pub data Refund is Json, Row {
   gift_id: GiftId,
   cents: Cents,
   opened_at: Moment,
+  paid_on: Date?,
+  paid_by: Int?,
 }
 
 pub fn rows() -> sql.Rows<Refund> {
@@ -34,10 +43,39 @@ pub fn rows() -> sql.Rows<Refund> {
     """
 }
 
+fn find(edit tx: Tx, id: Int) -> Refund { error.found(tx.find<Refund>(rows(), id)) }
+
 data Filter is http.Query { status: Status? = none }
 
 fn list_refunds(_: Worker, filter: Filter, paging: Paging) -> Page<Refund> {
   var wanted = rows()
   if filter.status is some(status) { wanted = wanted.where("status = {status}") }
   db.page<Refund>(wanted, "id", paging.page())
+}
+
+data Payment is Json { paid_on: Date }
+
+// Records that the money has gone back. That takes away just this task's excess, so the person's
+// other tasks need no recheck.
+fn pay_refund(treasurer: Treasurer, edit tx: Tx, id: Int, payment: Payment) -> Refund {
+  refund = find(edit tx, id)
+  if refund.status != :open {
+    fail error.conflict("That refund is already {refund.status}.", code: "not_open")
+  }
+
+  calendar.refuse_future("paid_on", payment.paid_on)
+  if payment.paid_on < gifts.find(edit tx, refund.gift_id).received_on {
+    fail error.bad_request("paid_on is before the gift was received.", code: "before_gift")
+  }
+
+  tx.execute("""
+    update refund
+    set status = 'paid', paid_on = {payment.paid_on}, paid_by = {access.account_id(treasurer.id)}
+    where id = {id}
+    """)
+  tx.execute("""
+    update part set refunded_cents = refunded_cents + {refund.cents}
+    where id = (select refund.part_id from refund where refund.id = {id})
+    """)
+  find(edit tx, id)
 }

@@ -2,7 +2,8 @@ import keys
 import tasks
 import server/scenarios
 import ./scene {
-  add_election, enter_donor, give, open_refunds, set_limit, test_keys, with_campaign,
+  add_election, database_refuses, enter_donor, give, open_refunds, pay, refusal, set_limit,
+  test_keys, with_campaign,
 }
 
 with scenarios
@@ -53,5 +54,48 @@ test "gifts that are entered at the same time are counted together" {
     ann = enter_donor(volunteer, "Ann")
     given = tasks.map_index(4, i => give(volunteer, ann, 400, "2027-01-1{i}"))
     expect open_refunds() == [(given[2], 200), (given[3], 400)].sorted()
+  })
+}
+
+test "money that has been refunded no longer counts toward the limit" {
+  with_campaign(volunteer => {
+    gift = give(volunteer, enter_donor(volunteer, "Ann"), 1300, "2027-01-10")
+    expect volunteer.post("/refunds/1/pay", `{"paid_on":"2027-01-20"}`).status() == 403
+    expect refusal(pay(1, "2027-01-09")) == "400 before_gift"
+    expect refusal(pay(1, "2028-01-20")) == "400 future_date"
+    expect pay(1, "2027-01-20").text_at("status") == "paid"
+
+    set_limit(900)
+    expect open_refunds() == [(gift, 100)]
+
+    set_limit(2000)
+    expect refusal(pay(2, "2027-01-20")) == "409 not_open"
+    expect volunteer.get("/gifts/{gift}").int_at("parts.0.refunded_cents") == 300
+  })
+}
+
+test "a refund is paid once, even if it's sent three times at once" {
+  with_campaign(volunteer => {
+    gift = give(volunteer, enter_donor(volunteer, "Ann"), 1300, "2027-01-10")
+    expect tasks.map_index(3, _ => pay(1, "2027-01-20").status()).sorted() == [200, 409, 409]
+    expect volunteer.get("/gifts/{gift}").int_at("parts.0.refunded_cents") == 300
+  })
+}
+
+test "the database refuses to reopen a refund, or to refund more than was given" {
+  with_campaign(volunteer => {
+    _ = give(volunteer, enter_donor(volunteer, "Ann"), 1300, "2027-01-10")
+    expect database_refuses("one_open_refund", "insert into refund (part_id, cents) values (1, 1)")
+
+    _ = pay(1, "2027-01-20")
+    expect database_refuses(
+      "refund_is_closed_once",
+      "update refund set status = 'open', paid_on = null",
+    )
+    expect database_refuses(
+      "refunds_fit_part",
+      "insert into refund (part_id, cents) values (1, 1001)",
+    )
+    expect database_refuses("refunds_fit_part", "delete from refund")
   })
 }

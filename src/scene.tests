@@ -85,3 +85,7 @@ pub fn open_refunds() -> List<(Int, Int)> {
     .map(at => (open.int_at("{at}.gift_id"), open.int_at("{at}.cents")))
     .sorted()
 }
+
+pub fn pay(refund: Int, day: Str) -> Reply {
+  treasurer().post("/refunds/{refund}/pay", json.object().put("paid_on", day).finish())
+}
