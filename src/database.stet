@@ -9,7 +9,7 @@ pub type Migrations {}
 // At startup the server runs any of these steps that it hasn't run before. To change a table, add a
 // step at the end, and never edit one that has run.
 pub Migrations is db.Schema {
-  plain = tables.plain(["election", "donor", "gift", "part", "refund"])
+  plain = tables.plain(["election", "donor", "gift", "part", "refund", "proposal"])
 
   steps = [
     db.app_id("b5badab713154ebb"),
@@ -114,6 +114,25 @@ pub Migrations is db.Schema {
         and cents - refunded_cents >= (
           select coalesce(sum(refund.cents), 0) from refund
           where refund.part_id = part.id and refund.status = 'open')
+        """,
+    ),
+    // merged_into is one link of a chain of merges, and kept_id is the end of that chain.
+    db.step(
+      "create_proposal",
+      """
+        alter table donor
+          add merged_into bigint references donor,
+          add constraint merged_donor_is_kept check ((merged_into is null) = (kept_id is null));
+        create index on donor (merged_into);
+        create table proposal (
+          id bigserial primary key,
+          change jsonb not null,
+          status text not null default 'pending'
+            check (status in ('pending', 'approved', 'rejected')),
+          proposed_by bigint not null references account,
+          decided_by bigint references account,
+          decided_at timestamptz);
+        create index on proposal (status, id)
         """,
     ),
   ]

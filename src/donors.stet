@@ -20,6 +20,7 @@ pub fn add_routes(edit router: http.Router<Text>) {
 pub data Donor is Json, Row {
   id: DonorId,
   person_id: DonorId,
+  merged_into: DonorId?,
   name: Words,
   address: Words?,
   occupation: Words?,

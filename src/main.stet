@@ -22,6 +22,7 @@ import ./database
 import ./donors
 import ./elections
 import ./gifts
+import ./proposals
 import ./refunds
 
 fn add_routes(edit router: http.Router<Text>) {
@@ -30,6 +31,7 @@ fn add_routes(edit router: http.Router<Text>) {
   donors.add_routes(edit router)
   gifts.add_routes(edit router)
   refunds.add_routes(edit router)
+  proposals.add_routes(edit router)
   router.health("/healthz", () => true)
 }
 

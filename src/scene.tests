@@ -89,3 +89,18 @@ pub fn open_refunds() -> List<(Int, Int)> {
 pub fn pay(refund: Int, day: Str) -> Reply {
   treasurer().post("/refunds/{refund}/pay", json.object().put("paid_on", day).finish())
 }
+
+pub fn propose_merge(by: TestClient, keep: Int, duplicates: [Int]) -> Reply {
+  body = json.object().put("kind", "merge").put("keep_id", keep)
+  by.post("/proposals", body.put("duplicate_ids", duplicates).finish())
+}
+
+pub fn propose_separation(by: TestClient, donor: Int, from: Int) -> Reply {
+  body = json.object().put("kind", "separation").put("donor_id", donor)
+  by.post("/proposals", body.put("from_id", from).finish())
+}
+
+pub fn approve(proposal: Int) -> Reply { treasurer().post("/proposals/{proposal}/approve", "") }
+
+// Has the treasurer approve what was just proposed.
+pub fn enact(proposed: Reply) { expect approve(created(proposed)).status() == 200 }
