@@ -28,3 +28,21 @@ pub Gifts is row_ids.Table {
   Key = Int
   fn column() -> row_ids.Column { Gifts.whole().ids_in("id") }
 }
+
+pub type RefundId = Id<Refunds>
+pub type Refunds {}
+Refunds is tables.Shared { name = "refund" }
+
+pub Refunds is row_ids.Table {
+  Key = Int
+  fn column() -> row_ids.Column { Refunds.whole().ids_in("id") }
+}
+
+pub type ProposalId = Id<Proposals>
+pub type Proposals {}
+Proposals is tables.Shared { name = "proposal" }
+
+pub Proposals is row_ids.Table {
+  Key = Int
+  fn column() -> row_ids.Column { Proposals.whole().ids_in("id") }
+}

@@ -7,6 +7,7 @@ import server/http { Created }
 import server/row
 import server/verbs { Verbs }
 import ./access { Treasurer, Worker }
+import ./ids { ProposalId }
 import ./merges { Merge, Separation }
 import ./recheck
 import ./values { Paging }
@@ -31,7 +32,7 @@ Status is Json
 Status is Row
 
 data Proposal is Json, Row {
-  id: Int,
+  id: ProposalId,
   status: Status,
   change: json.AsText<Change>,
   proposed_by: Int,
@@ -39,11 +40,11 @@ data Proposal is Json, Row {
   decided_at: Moment?,
 }
 
-fn find(edit tx: Tx, id: Int) -> Proposal {
+fn find(edit tx: Tx, id: ProposalId) -> Proposal {
   error.found(tx.one<Proposal>("select * from proposal where id = {id}"))
 }
 
-fn find_pending(edit tx: Tx, id: Int) -> Proposal {
+fn find_pending(edit tx: Tx, id: ProposalId) -> Proposal {
   proposal = find(edit tx, id)
   if proposal.status != :pending {
     fail error.conflict("That proposal is already {proposal.status}.", code: "already_decided")
@@ -60,7 +61,7 @@ fn list_proposals(_: Worker, filter: Filter, paging: Paging) -> Page<Proposal> {
   db.page<Proposal>(rows, "id", paging.page())
 }
 
-fn show_proposal(_: Worker, edit tx: Tx, id: Int) -> Proposal { find(edit tx, id) }
+fn show_proposal(_: Worker, edit tx: Tx, id: ProposalId) -> Proposal { find(edit tx, id) }
 
 // The register may change while a proposal waits, so it's verified again as it's applied.
 fn add_proposal(worker: Worker, edit tx: Tx, change: Change) -> Created<Proposal> {
@@ -75,7 +76,7 @@ fn add_proposal(worker: Worker, edit tx: Tx, change: Change) -> Created<Proposal
     """)))
 }
 
-fn approve_proposal(treasurer: Treasurer, edit tx: Tx, id: Int) -> Proposal {
+fn approve_proposal(treasurer: Treasurer, edit tx: Tx, id: ProposalId) -> Proposal {
   proposal = find_pending(edit tx, id)
   touched = match proposal.change.value {
     :merge(merge) => merge.apply(edit tx)
@@ -86,12 +87,12 @@ fn approve_proposal(treasurer: Treasurer, edit tx: Tx, id: Int) -> Proposal {
   decide(edit tx, treasurer, id, :approved)
 }
 
-fn reject_proposal(treasurer: Treasurer, edit tx: Tx, id: Int) -> Proposal {
+fn reject_proposal(treasurer: Treasurer, edit tx: Tx, id: ProposalId) -> Proposal {
   _ = find_pending(edit tx, id)
   decide(edit tx, treasurer, id, :rejected)
 }
 
-fn decide(edit tx: Tx, treasurer: Treasurer, id: Int, status: Status) -> Proposal {
+fn decide(edit tx: Tx, treasurer: Treasurer, id: ProposalId, status: Status) -> Proposal {
   tx.execute("""
     update proposal
     set status = {status}, decided_by = {access.account_id(treasurer.id)}, decided_at = now()

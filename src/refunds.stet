@@ -9,7 +9,7 @@ import server/verbs { Verbs }
 import ./access { Treasurer, Worker }
 import ./calendar
 import ./gifts
-import ./ids { DonorId, ElectionId, GiftId }
+import ./ids { DonorId, ElectionId, GiftId, RefundId }
 import ./values { Cents, Paging }
 
 pub fn add_routes(edit router: http.Router<Text>) {
@@ -22,7 +22,7 @@ pub Status is Json
 pub Status is Row
 
 pub data Refund is Json, Row {
-  id: Int,
+  id: RefundId,
   status: Status,
   person_id: DonorId,
   election_id: ElectionId,
@@ -43,7 +43,7 @@ pub fn rows() -> sql.Rows<Refund> {
     """
 }
 
-fn find(edit tx: Tx, id: Int) -> Refund { error.found(tx.find<Refund>(rows(), id)) }
+fn find(edit tx: Tx, id: RefundId) -> Refund { error.found(tx.find<Refund>(rows(), id)) }
 
 data Filter is http.Query { status: Status? = none }
 
@@ -57,7 +57,7 @@ data Payment is Json { paid_on: Date }
 
 // Records that the money has gone back. That takes away just this task's excess, so the person's
 // other tasks need no recheck.
-fn pay_refund(treasurer: Treasurer, edit tx: Tx, id: Int, payment: Payment) -> Refund {
+fn pay_refund(treasurer: Treasurer, edit tx: Tx, id: RefundId, payment: Payment) -> Refund {
   refund = find(edit tx, id)
   if refund.status != :open {
     fail error.conflict("That refund is already {refund.status}.", code: "not_open")
