@@ -9,7 +9,7 @@ pub type Migrations {}
 // At startup the server runs any of these steps that it hasn't run before. To change a table, add a
 // step at the end, and never edit one that has run.
 pub Migrations is db.Schema {
-  plain = tables.plain(["election", "donor", "gift", "part", "refund", "proposal"])
+  plain = tables.plain(["election", "donor", "gift", "part", "refund", "proposal", "marriage"])
 
   steps = [
     db.app_id("b5badab713154ebb"),
@@ -133,6 +133,17 @@ pub Migrations is db.Schema {
           decided_by bigint references account,
           decided_at timestamptz);
         create index on proposal (status, id)
+        """,
+    ),
+    db.step(
+      "create_marriage",
+      """
+        create table marriage (
+          id bigserial primary key,
+          donor_id bigint not null references donor,
+          spouse_id bigint not null references donor check (spouse_id <> donor_id));
+        create index on marriage (donor_id);
+        create index on marriage (spouse_id)
         """,
     ),
   ]

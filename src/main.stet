@@ -22,6 +22,7 @@ import ./database
 import ./donors
 import ./elections
 import ./gifts
+import ./marriages
 import ./proposals
 import ./refunds
 
@@ -32,6 +33,7 @@ fn add_routes(edit router: http.Router<Text>) {
   gifts.add_routes(edit router)
   refunds.add_routes(edit router)
   proposals.add_routes(edit router)
+  marriages.add_routes(edit router)
   router.health("/healthz", () => true)
 }
 

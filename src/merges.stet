@@ -4,6 +4,7 @@ import error
 import server/db { Tx }
 import ./donors
 import ./ids { DonorId }
+import ./marriages
 
 type Duplicates = List<DonorId> where 1 <= it.size <= 100
 
@@ -18,6 +19,10 @@ pub fn Merge.verify(self, edit tx: Tx) {
     if donors.find(edit tx, id).merged_into is some(other) {
       fail error.conflict("Donor {id} is already merged into {other}.", code: "already_merged")
     }
+  }
+
+  if marriages.has_couple(edit tx, everyone) {
+    fail error.conflict("Two of those donors are married to each other.", code: "married")
   }
 }
 

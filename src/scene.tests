@@ -104,3 +104,7 @@ pub fn approve(proposal: Int) -> Reply { treasurer().post("/proposals/{proposal}
 
 // Has the treasurer approve what was just proposed.
 pub fn enact(proposed: Reply) { expect approve(created(proposed)).status() == 200 }
+
+pub fn marry(by: TestClient, donor: Int, spouse: Int) -> Reply {
+  by.post("/marriages", json.object().put("donor_id", donor).put("spouse_id", spouse).finish())
+}
