@@ -146,5 +146,15 @@ pub Migrations is db.Schema {
         create index on marriage (spouse_id)
         """,
     ),
+    db.step(
+      "record_agreements",
+      """
+        alter table proposal
+          add agreement jsonb,
+          add constraint reattribution_is_agreed check (
+            status <> 'approved' or change->>'kind' <> 'reattribution'
+            or (agreement->'signed_by' = change->'to_id') is true)
+        """,
+    ),
   ]
 }

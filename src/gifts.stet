@@ -14,6 +14,7 @@ import ./calendar
 import ./donors
 import ./elections
 import ./ids { DonorId, ElectionId, GiftId }
+import ./parts { Part }
 import ./recheck
 import ./values { Cents, Paging, PositiveCents }
 
@@ -32,7 +33,6 @@ pub data Gift is Json, Row {
   entered_by: Int,
 }
 
-data Part is Json, Row { donor_id: DonorId, cents: Cents, refunded_cents: Cents }
 data GiftWithParts is Json { gift: format.Flat<Gift>, parts: List<Part> }
 
 pub fn find(edit tx: Tx, id: GiftId) -> Gift {
@@ -40,7 +40,7 @@ pub fn find(edit tx: Tx, id: GiftId) -> Gift {
     else fail error.not_found("There's no gift {id}.")
 }
 
-fn parts_of(edit tx: Tx, id: GiftId) -> List<Part> {
+pub fn parts_of(edit tx: Tx, id: GiftId) -> List<Part> {
   tx.all<Part>("select * from part where gift_id = {id} and cents > 0 order by id")
 }
 

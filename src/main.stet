@@ -3,11 +3,14 @@
 //
 // What must never happen, and what stops it:
 // - A volunteer does the treasurer's work. Each such handler takes a `Treasurer`.
-// - A gift's parts don't total its amount. The database refuses to commit that.
+// - A gift's parts don't total its amount. `parts.after` is proved to keep the total, and the
+//   database refuses to commit any other.
 // - An excess has no refund task, or has one on the wrong gift. `limits.assess` is proved, and each
 //   change that could move an excess calls `recheck.people` before it commits.
 // - Someone is refunded twice, or more than they gave. The database lets a part have one open task,
 //   makes a paid task final, and keeps a part's refunds within its cents.
+// - Part of a gift moves to a spouse who hasn't agreed. `parts.after` is proved to refuse, and the
+//   database won't mark the proposal as approved.
 
 import cores
 import keys

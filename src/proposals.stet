@@ -2,30 +2,38 @@
 import error
 import json { Json }
 import sql { Row }
+import time { Date }
 import server/db { Page, Tx }
 import server/http { Created }
 import server/row
 import server/verbs { Verbs }
 import ./access { Treasurer, Worker }
-import ./ids { ProposalId }
+import ./calendar
+import ./ids { DonorId, ProposalId }
 import ./merges { Merge, Separation }
+import ./reattributions { Reattribution }
 import ./recheck
-import ./values { Paging }
+import ./values { Paging, Words }
 
 pub fn add_routes(edit router: http.Router<Text>) {
   router.read("GET /proposals", list_proposals)
   router.query("GET /proposals/:id", show_proposal)
   router.change("POST /proposals", add_proposal)
+  router.change("POST /proposals/:id/agreement", record_agreement)
   router.change("POST /proposals/:id/approve", approve_proposal)
   router.change("POST /proposals/:id/reject", reject_proposal)
 }
 
-type Change = merge(Merge) | separation(Separation)
+type Change = merge(Merge) | separation(Separation) | reattribution(Reattribution)
 
 Change is Json {
   tag = :member("kind")
   is_saved = true
 }
+
+// A spouse's agreement to one reattribution. `document` says where to find what they signed.
+data Agreement { signed_by: DonorId, signed_on: Date, document: Text, recorded_by: Int }
+Agreement is Json { is_saved = true }
 
 type Status = pending | approved | rejected
 Status is Json
@@ -35,6 +43,7 @@ data Proposal is Json, Row {
   id: ProposalId,
   status: Status,
   change: json.AsText<Change>,
+  agreement: json.AsText<Agreement>?,
   proposed_by: Int,
   decided_by: Int?,
   decided_at: Moment?,
@@ -68,6 +77,7 @@ fn add_proposal(worker: Worker, edit tx: Tx, change: Change) -> Created<Proposal
   match change {
     :merge(merge) => merge.verify(edit tx)
     :separation(separation) => separation.verify(edit tx)
+    :reattribution(reattribution) => reattribution.verify(edit tx)
   }
 
   Created(row.required(tx.execute_one<Proposal>("""
@@ -76,11 +86,43 @@ fn add_proposal(worker: Worker, edit tx: Tx, change: Change) -> Created<Proposal
     """)))
 }
 
+data NewAgreement is Json { signed_by: DonorId, signed_on: Date, document: Words }
+
+fn record_agreement(worker: Worker, edit tx: Tx, id: ProposalId, new: NewAgreement) -> Proposal {
+  NewAgreement { signed_by, signed_on, document } = new
+  calendar.refuse_future("signed_on", signed_on)
+  proposal = find_pending(edit tx, id)
+  :reattribution(reattribution) = proposal.change.value else fail error.conflict(
+    "Only a reattribution takes an agreement.",
+    code: "not_a_reattribution",
+  )
+
+  if signed_by != reattribution.to_id {
+    fail error.conflict("It's donor {reattribution.to_id} who has to agree.", code: "wrong_signer")
+  }
+
+  if proposal.agreement is not none {
+    fail error.conflict("An agreement is already recorded.", code: "already_agreed")
+  }
+
+  agreement = Agreement {
+    signed_by,
+    signed_on,
+    document,
+    recorded_by: access.account_id(worker.id),
+  }
+
+  tx.execute("update proposal set agreement = {json.AsText(agreement)} where id = {id}")
+  find(edit tx, id)
+}
+
 fn approve_proposal(treasurer: Treasurer, edit tx: Tx, id: ProposalId) -> Proposal {
   proposal = find_pending(edit tx, id)
+  agreed_by = proposal.agreement.map(agreement => agreement.value.signed_by)
   touched = match proposal.change.value {
     :merge(merge) => merge.apply(edit tx)
     :separation(separation) => separation.apply(edit tx)
+    :reattribution(reattribution) => reattribution.apply(edit tx, agreed_by)
   }
 
   recheck.people(edit tx, touched)

@@ -108,3 +108,26 @@ pub fn enact(proposed: Reply) { expect approve(created(proposed)).status() == 20
 pub fn marry(by: TestClient, donor: Int, spouse: Int) -> Reply {
   by.post("/marriages", json.object().put("donor_id", donor).put("spouse_id", spouse).finish())
 }
+
+pub fn propose_move(by: TestClient, gift: Int, from: Int, to: Int, cents: Int) -> Reply {
+  body = json.object().put("kind", "reattribution").put("gift_id", gift).put("cents", cents)
+  by.post("/proposals", body.put("from_id", from).put("to_id", to).finish())
+}
+
+pub fn agree(by: TestClient, proposal: Int, signer: Int, day: Str = "2027-02-20") -> Reply {
+  body = json.object().put("signed_by", signer).put("signed_on", day)
+  by.post("/proposals/{proposal}/agreement", body.put("document", "Letter, box 3").finish())
+}
+
+// Proposes the move, records the spouse's agreement and has the treasurer approve.
+pub fn reattribute(by: TestClient, gift: Int, from: Int, to: Int, cents: Int) {
+  proposal = created(propose_move(by, gift, from, to, cents))
+  expect agree(by, proposal, to).status() == 200
+  expect approve(proposal).status() == 200
+}
+
+// Returns each part's donor and cents.
+pub fn parts_shown(gift: Int) -> List<(Int, Int)> {
+  shown = treasurer().get("/gifts/{gift}")
+  paths_in(shown, "parts").map(at => (shown.int_at("{at}.donor_id"), shown.int_at("{at}.cents")))
+}

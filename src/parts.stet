@@ -1,0 +1,59 @@
+// How a gift is divided among donors, and how that may change.
+import json { Json }
+import sql { Row }
+import ./ids { DonorId }
+import ./values { Cents, PositiveCents }
+
+pub data Part is Json, Row { donor_id: DonorId, cents: Cents, refunded_cents: Cents }
+pub data Move { from_id: DonorId, to_id: DonorId, cents: PositiveCents }
+pub type Refusal = needs_agreement | more_than_held
+
+spec fn cents_of(parts: [Part], donor_id: DonorId) -> Int {
+  parts.sum(part => if part.donor_id == donor_id { Int(part.cents) } else { 0 })
+}
+
+// Money that has gone back to one donor can't become another's.
+pub fn Part.can_give(self, move: Move) -> Bool {
+  @donor_id == move.from_id and move.cents <= @cents - @refunded_cents
+}
+
+// Returns a gift's parts after the move. `agreed_by` is whoever is on record as agreeing to it.
+pub fn after(parts: [Part], move: Move, agreed_by: DonorId?) -> List<Part> {
+  claim succeeds
+    == (agreed_by == move.to_id and any part in parts {
+      part.donor_id == move.from_id and part.refunded_cents + move.cents <= part.cents
+    })
+
+  // No cent is made or lost.
+  claim if succeeds {
+    result.sum(part => part.cents) == parts.sum(part => part.cents)
+  }
+
+  // Just the amount that was asked for moves, and just between those two.
+  claim every id: DonorId {
+    if succeeds {
+      cents_of(result, id)
+        == cents_of(parts, id)
+          + (if id == move.to_id { Int(move.cents) } else { 0 })
+          - (if id == move.from_id { Int(move.cents) } else { 0 })
+    }
+  }
+
+  // Nobody has more put in their name unless they agreed.
+  claim every id: DonorId {
+    if succeeds and cents_of(result, id) > cents_of(parts, id) { agreed_by == id }
+  }
+
+  if agreed_by != move.to_id { fail Refusal.needs_agreement }
+  giver = parts.find_where(part => part.can_give(move)) else fail Refusal.more_than_held
+
+  var moved = copy parts
+  moved[giver].cents -= move.cents
+  if moved.find_where(part => part.donor_id == move.to_id) is some(taker) {
+    moved[taker].cents += move.cents
+  } else {
+    moved.push(Part { donor_id: move.to_id, cents: move.cents, refunded_cents: 0 })
+  }
+
+  moved
+}

@@ -1,0 +1,54 @@
+// Moving part of a gift from the donor who was credited with it to their spouse.
+import error
+import server/db { Tx }
+import ./donors
+import ./gifts
+import ./ids { DonorId, GiftId }
+import ./marriages
+import ./parts { Move, Refusal }
+import ./values { PositiveCents }
+
+// `from_id` is the record that holds the part, as the gift's parts show it.
+pub data Reattribution { gift_id: GiftId, from_id: DonorId, to_id: DonorId, cents: PositiveCents }
+
+fn Reattribution.move(self) -> Move { Move { from_id: @from_id, to_id: @to_id, cents: @cents } }
+
+fn Reattribution.couple(self, edit tx: Tx) -> List<DonorId> {
+  [donors.find(edit tx, @from_id).person_id, donors.find(edit tx, @to_id).person_id]
+}
+
+// Tests all but the agreement, which comes after the proposal.
+pub fn Reattribution.verify(self, edit tx: Tx) {
+  gift = gifts.find(edit tx, @gift_id)
+  if not marriages.has_couple(edit tx, @couple(edit tx)) {
+    fail error.conflict("Those donors aren't recorded as married.", code: "not_married")
+  }
+
+  if not gifts.parts_of(edit tx, gift.id).any(part => part.can_give(@move())) {
+    fail error_for(:more_than_held)
+  }
+}
+
+// Returns the people whom it touched.
+pub fn Reattribution.apply(self, edit tx: Tx, agreed_by: DonorId?) -> List<DonorId> {
+  @verify(edit tx)
+  before = gifts.parts_of(edit tx, @gift_id)
+  after = parts.after(before, @move(), agreed_by) catch refusal { fail error_for(refusal) }
+  for part in after {
+    tx.execute("""
+      insert into part (gift_id, donor_id, cents) values ({@gift_id}, {part.donor_id}, {part.cents})
+      on conflict (gift_id, donor_id) do update set cents = excluded.cents
+      """)
+  }
+
+  @couple(edit tx)
+}
+
+fn error_for(refusal: Refusal) -> error.Error {
+  reason: error.Sentence = match refusal {
+    :needs_agreement => "The spouse's agreement hasn't been recorded."
+    :more_than_held => "That's more of the gift than is held under that donor."
+  }
+
+  error.conflict(reason, code: "{refusal}")
+}

@@ -1,0 +1,79 @@
+import keys
+import tasks
+import server/scenarios { TestClient }
+import ./scene {
+  agree, approve, created, database_refuses, enter_donor, give, marry, open_refunds, parts_shown,
+  pay, propose_move, reattribute, refusal, test_keys, treasurer, with_campaign,
+}
+
+with scenarios
+with Keys, keys.KeyChecks = test_keys()
+
+// Returns Ann, her husband Bo, and a gift that's credited to Ann and is 600 over her limit.
+fn joint_gift(volunteer: TestClient) -> (Int, Int, Int) {
+  (ann, bo) = (enter_donor(volunteer, "Ann"), enter_donor(volunteer, "Bo"))
+  _ = created(marry(volunteer, ann, bo))
+  (ann, bo, give(volunteer, ann, 1600, "2027-01-10"))
+}
+
+test "part of a gift moves only once the spouse's agreement is recorded" {
+  with_campaign(volunteer => {
+    (ann, bo, gift) = joint_gift(volunteer)
+    proposal = created(propose_move(volunteer, gift, ann, bo, 799))
+    expect refusal(approve(proposal)) == "409 needs_agreement"
+    expect database_refuses("reattribution_is_agreed", "update proposal set status = 'approved'")
+    expect refusal(agree(volunteer, proposal, ann)) == "409 wrong_signer"
+    expect refusal(agree(volunteer, proposal, bo, "2027-04-01")) == "400 future_date"
+
+    expect agree(volunteer, proposal, bo).int_at("agreement.recorded_by") == 2
+    expect refusal(agree(volunteer, proposal, bo)) == "409 already_agreed"
+    expect open_refunds() == [(gift, 600)]
+
+    expect approve(proposal).status() == 200
+    expect parts_shown(gift) == [(ann, 801), (bo, 799)]
+    expect open_refunds() == []
+  })
+}
+
+test "a moved part keeps its date, so it can push the spouse's later gift over the limit" {
+  with_campaign(volunteer => {
+    (ann, bo, gift) = joint_gift(volunteer)
+    later = give(volunteer, bo, 500, "2027-02-10")
+    reattribute(volunteer, gift, ann, bo, 800)
+    expect open_refunds() == [(later, 300)]
+
+    reattribute(volunteer, gift, bo, ann, 800)
+    expect parts_shown(gift) == [(ann, 1600)]
+    expect open_refunds() == [(gift, 600)]
+  })
+}
+
+test "a part moves only to a spouse, and not once it has been refunded" {
+  with_campaign(volunteer => {
+    (ann, bo, gift) = joint_gift(volunteer)
+    for other in [ann, enter_donor(volunteer, "Cy")] {
+      expect refusal(propose_move(volunteer, gift, ann, other, 1)) == "409 not_married"
+    }
+
+    expect refusal(propose_move(volunteer, gift, ann, bo, 1601)) == "409 more_than_held"
+
+    proposal = created(propose_move(volunteer, gift, ann, bo, 1001))
+    _ = agree(volunteer, proposal, bo)
+    expect pay(1, "2027-01-20").status() == 200
+    expect refusal(approve(proposal)) == "409 more_than_held"
+
+    _ = treasurer().delete("/marriages/1")
+    expect refusal(approve(proposal)) == "409 not_married"
+  })
+}
+
+test "two approvals at once can't move the same cents" {
+  with_campaign(volunteer => {
+    (ann, bo, gift) = joint_gift(volunteer)
+    both = List.filled_by(2, _ => created(propose_move(volunteer, gift, ann, bo, 900)))
+    for proposal in both { _ = agree(volunteer, proposal, bo) }
+
+    expect tasks.map_index(2, i => approve(both[i]).status()).sorted() == [200, 409]
+    expect parts_shown(gift) == [(ann, 700), (bo, 900)]
+  })
+}
