@@ -156,5 +156,6 @@ pub Migrations is db.Schema {
             or (agreement->'signed_by' = change->'to_id') is true)
         """,
     ),
+    db.step("void_gifts", "alter table gift add voided_by bigint references account"),
   ]
 }

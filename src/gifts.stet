@@ -9,7 +9,7 @@ import server/db { Page, Tx }
 import server/http { Created }
 import server/row
 import server/verbs { Verbs }
-import ./access { Worker }
+import ./access { Treasurer, Worker }
 import ./calendar
 import ./donors
 import ./elections
@@ -22,6 +22,7 @@ pub fn add_routes(edit router: http.Router<Text>) {
   router.read("GET /gifts", list_gifts)
   router.query("GET /gifts/:id", show_gift)
   router.change("POST /gifts", add_gift)
+  router.change("POST /gifts/:id/void", void_gift)
 }
 
 pub data Gift is Json, Row {
@@ -31,6 +32,7 @@ pub data Gift is Json, Row {
   received_on: Date,
   cents: PositiveCents,
   entered_by: Int,
+  voided_by: Int?,
 }
 
 data GiftWithParts is Json { gift: format.Flat<Gift>, parts: List<Part> }
@@ -38,6 +40,12 @@ data GiftWithParts is Json { gift: format.Flat<Gift>, parts: List<Part> }
 pub fn find(edit tx: Tx, id: GiftId) -> Gift {
   tx.one<Gift>("select * from gift where id = {id}")
     else fail error.not_found("There's no gift {id}.")
+}
+
+pub fn find_unvoided(edit tx: Tx, id: GiftId) -> Gift {
+  gift = find(edit tx, id)
+  if gift.voided_by is not none { fail error.conflict("Gift {id} is void.", code: "void") }
+  gift
 }
 
 pub fn parts_of(edit tx: Tx, id: GiftId) -> List<Part> {
@@ -76,4 +84,18 @@ fn add_gift(worker: Worker, edit tx: Tx, new: NewGift) -> Created<GiftWithParts>
   tx.execute("insert into part (gift_id, donor_id, cents) values ({id}, {donor.id}, {new.cents})")
   recheck.people(edit tx, [donor.person_id])
   Created(with_parts(edit tx, id))
+}
+
+// For a gift that was entered by mistake. It stays on record, but counts for nothing.
+fn void_gift(treasurer: Treasurer, edit tx: Tx, id: GiftId) -> GiftWithParts {
+  _ = find_unvoided(edit tx, id)
+  attributed = parts_of(edit tx, id)
+  if attributed.any(part => part.refunded_cents > 0) {
+    fail error.conflict("Part of that gift has been refunded.", code: "refunded")
+  }
+
+  tx.execute("update gift set voided_by = {access.account_id(treasurer.id)} where id = {id}")
+  givers = attributed.map(part => donors.find(edit tx, part.donor_id).person_id)
+  recheck.people(edit tx, givers)
+  with_parts(edit tx, id)
 }

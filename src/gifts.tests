@@ -1,7 +1,8 @@
 import keys
 import server/scenarios
 import ./scene {
-  created, database_refuses, enter_donor, give, refusal, send_gift, test_keys, with_campaign,
+  created, database_refuses, enter_donor, give, marry, open_refunds, pay, propose_move, reattribute,
+  refusal, send_gift, test_keys, treasurer, with_campaign,
 }
 
 with scenarios
@@ -51,5 +52,29 @@ test "the database refuses parts that don't total their gift" {
     expect database_refuses("parts_total_gift", "update part set cents = 249")
     expect database_refuses("parts_total_gift", "update gift set cents = 251")
     expect database_refuses("parts_total_gift", "delete from part")
+  })
+}
+
+test "a voided gift stops counting for everyone who had a part of it" {
+  with_campaign(volunteer => {
+    (ann, bo) = (enter_donor(volunteer, "Ann"), enter_donor(volunteer, "Bo"))
+    _ = marry(volunteer, ann, bo)
+    mistake = give(volunteer, ann, 2000, "2027-01-05")
+    later = give(volunteer, bo, 900, "2027-01-06")
+    reattribute(volunteer, mistake, ann, bo, 500)
+    expect open_refunds() == [(mistake, 500), (later, 400)]
+
+    expect volunteer.post("/gifts/{mistake}/void", "").status() == 403
+    expect treasurer().post("/gifts/{mistake}/void", "").int_at("voided_by") == 1
+    expect open_refunds() == []
+    expect refusal(propose_move(volunteer, mistake, ann, bo, 1)) == "409 void"
+  })
+}
+
+test "a gift that has been partly refunded can't be voided" {
+  with_campaign(volunteer => {
+    gift = give(volunteer, enter_donor(volunteer, "Ann"), 2000, "2027-01-05")
+    _ = pay(1, "2027-01-06")
+    expect refusal(treasurer().post("/gifts/{gift}/void", "")) == "409 refunded"
   })
 }

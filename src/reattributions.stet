@@ -19,7 +19,7 @@ fn Reattribution.couple(self, edit tx: Tx) -> List<DonorId> {
 
 // Tests all but the agreement, which comes after the proposal.
 pub fn Reattribution.verify(self, edit tx: Tx) {
-  gift = gifts.find(edit tx, @gift_id)
+  gift = gifts.find_unvoided(edit tx, @gift_id)
   if not marriages.has_couple(edit tx, @couple(edit tx)) {
     fail error.conflict("Those donors aren't recorded as married.", code: "not_married")
   }

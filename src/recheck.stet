@@ -21,7 +21,7 @@ pub fn people(edit tx: Tx, person_ids: [DonorId]) {
     join part on part.donor_id = donor.id
     join gift on gift.id = part.gift_id
     join election on election.id = gift.election_id
-    where donor.person_id = any({person_ids})
+    where donor.person_id = any({person_ids}) and gift.voided_by is null
     """)
   open = tx.all<Task>("""
     select refund.part_id, refund.cents
