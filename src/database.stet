@@ -9,7 +9,8 @@ pub type Migrations {}
 // At startup the server runs any of these steps that it hasn't run before. To change a table, add a
 // step at the end, and never edit one that has run.
 pub Migrations is db.Schema {
-  plain = tables.plain(["election", "donor", "gift", "part", "refund", "proposal", "marriage"])
+  plain =
+    tables.plain(["election", "donor", "gift", "part", "refund", "proposal", "marriage", "pledge"])
 
   steps = [
     db.app_id("b5badab713154ebb"),
@@ -157,5 +158,20 @@ pub Migrations is db.Schema {
         """,
     ),
     db.step("void_gifts", "alter table gift add voided_by bigint references account"),
+    db.step(
+      "create_pledge",
+      """
+        create table pledge (
+          id bigserial primary key,
+          donor_id bigint not null references donor,
+          election_id bigint not null references election,
+          cents bigint not null check (cents > 0),
+          due_on date,
+          is_canceled boolean not null default false);
+        create index on pledge (donor_id);
+        alter table gift add pledge_id bigint references pledge;
+        create index on gift (pledge_id) where pledge_id is not null
+        """,
+    ),
   ]
 }

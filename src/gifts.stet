@@ -13,8 +13,9 @@ import ./access { Treasurer, Worker }
 import ./calendar
 import ./donors
 import ./elections
-import ./ids { DonorId, ElectionId, GiftId }
+import ./ids { DonorId, ElectionId, GiftId, PledgeId }
 import ./parts { Part }
+import ./pledges
 import ./recheck
 import ./values { Cents, Paging, PositiveCents }
 
@@ -31,6 +32,7 @@ pub data Gift is Json, Row {
   election_id: ElectionId,
   received_on: Date,
   cents: PositiveCents,
+  pledge_id: PledgeId?,
   entered_by: Int,
   voided_by: Int?,
 }
@@ -68,6 +70,7 @@ data NewGift is Json {
   election_id: ElectionId,
   received_on: Date,
   cents: PositiveCents,
+  pledge_id: PledgeId?,
 }
 
 // A gift over the limit is entered like any other, since the money has already arrived.
@@ -75,10 +78,12 @@ fn add_gift(worker: Worker, edit tx: Tx, new: NewGift) -> Created<GiftWithParts>
   calendar.refuse_future("received_on", new.received_on)
   donor = donors.find(edit tx, new.donor_id)
   election = elections.find(edit tx, new.election_id)
+  if new.pledge_id is some(pledge) { pledges.verify_payable(edit tx, pledge, donor, election.id) }
 
   id = row.required(tx.execute_one<GiftId>("""
-    insert into gift (donor_id, election_id, received_on, cents, entered_by)
-    values ({donor.id}, {election.id}, {new.received_on}, {new.cents}, {access.account_id(worker.id)})
+    insert into gift (donor_id, election_id, received_on, cents, pledge_id, entered_by)
+    values ({donor.id}, {election.id}, {new.received_on}, {new.cents}, {new.pledge_id},
+      {access.account_id(worker.id)})
     returning id
     """))
   tx.execute("insert into part (gift_id, donor_id, cents) values ({id}, {donor.id}, {new.cents})")

@@ -46,3 +46,12 @@ pub Proposals is row_ids.Table {
   Key = Int
   fn column() -> row_ids.Column { Proposals.whole().ids_in("id") }
 }
+
+pub type PledgeId = Id<Pledges>
+pub type Pledges {}
+Pledges is tables.Shared { name = "pledge" }
+
+pub Pledges is row_ids.Table {
+  Key = Int
+  fn column() -> row_ids.Column { Pledges.whole().ids_in("id") }
+}

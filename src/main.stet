@@ -26,6 +26,7 @@ import ./donors
 import ./elections
 import ./gifts
 import ./marriages
+import ./pledges
 import ./proposals
 import ./refunds
 
@@ -37,6 +38,7 @@ fn add_routes(edit router: http.Router<Text>) {
   refunds.add_routes(edit router)
   proposals.add_routes(edit router)
   marriages.add_routes(edit router)
+  pledges.add_routes(edit router)
   router.health("/healthz", () => true)
 }
 

@@ -131,3 +131,8 @@ pub fn parts_shown(gift: Int) -> List<(Int, Int)> {
   shown = treasurer().get("/gifts/{gift}")
   paths_in(shown, "parts").map(at => (shown.int_at("{at}.donor_id"), shown.int_at("{at}.cents")))
 }
+
+pub fn promise(by: TestClient, donor: Int, cents: Int) -> Int {
+  body = json.object().put("donor_id", donor).put("election_id", 1).put("cents", cents).finish()
+  created(by.post("/pledges", body))
+}
