@@ -22,6 +22,7 @@ import server/http
 import ./access { Role }
 import ./accounts
 import ./database
+import ./donor_view
 import ./donors
 import ./elections
 import ./gifts
@@ -39,6 +40,7 @@ fn add_routes(edit router: http.Router<Text>) {
   proposals.add_routes(edit router)
   marriages.add_routes(edit router)
   pledges.add_routes(edit router)
+  donor_view.add_routes(edit router)
   router.health("/healthz", () => true)
 }
 
