@@ -9,8 +9,10 @@ pub type Migrations {}
 // At startup the server runs any of these steps that it hasn't run before. To change a table, add a
 // step at the end, and never edit one that has run.
 pub Migrations is db.Schema {
-  plain =
-    tables.plain(["election", "donor", "gift", "part", "refund", "proposal", "marriage", "pledge"])
+  plain = tables.plain([
+    "election", "donor", "gift", "part", "refund", "proposal", "marriage", "pledge", "report",
+    "report_line",
+  ])
 
   steps = [
     db.app_id("b5badab713154ebb"),
@@ -172,6 +174,44 @@ pub Migrations is db.Schema {
         alter table gift add pledge_id bigint references pledge;
         create index on gift (pledge_id) where pledge_id is not null
         """,
+    ),
+    db.step(
+      "create_report",
+      """
+        create table report (
+          id bigserial primary key,
+          starts_after date unique,
+          through date not null unique check (through > starts_after),
+          line_count bigint not null,
+          net_cents bigint not null,
+          filed_by bigint not null references account,
+          filed_at timestamptz not null default now());
+        create table report_line (
+          report_id bigint not null references report,
+          number bigint not null check (number >= 1),
+          dated date not null,
+          election_id bigint not null,
+          gift_id bigint not null,
+          refund_id bigint,
+          cents bigint not null,
+          person_id bigint not null,
+          name text not null,
+          address text,
+          occupation text,
+          employer text,
+          primary key (report_id, number));
+        create index on report_line (gift_id)
+        """,
+    ),
+    db_rules.on_update("report_is_final", "report", "false"),
+    db_rules.on_delete("report_is_kept", "report", "false"),
+    db_rules.on_update("report_line_is_final", "report_line", "false"),
+    db_rules.on_delete("report_line_is_kept", "report_line", "false"),
+    // Filing uses every number up to line_count, so this leaves no room for another line.
+    db_rules.on_insert(
+      "report_line_was_filed",
+      "report_line",
+      "new.number <= (select line_count from report where id = new.report_id)",
     ),
   ]
 }

@@ -55,3 +55,12 @@ pub Pledges is row_ids.Table {
   Key = Int
   fn column() -> row_ids.Column { Pledges.whole().ids_in("id") }
 }
+
+pub type ReportId = Id<Reports>
+pub type Reports {}
+Reports is tables.Shared { name = "report" }
+
+pub Reports is row_ids.Table {
+  Key = Int
+  fn column() -> row_ids.Column { Reports.whole().ids_in("id") }
+}

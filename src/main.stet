@@ -11,6 +11,8 @@
 //   makes a paid task final, and keeps a part's refunds within its cents.
 // - Part of a gift moves to a spouse who hasn't agreed. `parts.after` is proved to refuse, and the
 //   database won't mark the proposal as approved.
+// - A filed report changes. Its lines are copies, and the database refuses to update, delete or add
+//   to them.
 
 import cores
 import keys
@@ -30,6 +32,7 @@ import ./marriages
 import ./pledges
 import ./proposals
 import ./refunds
+import ./reports
 
 fn add_routes(edit router: http.Router<Text>) {
   accounts.add_routes(edit router)
@@ -41,6 +44,7 @@ fn add_routes(edit router: http.Router<Text>) {
   marriages.add_routes(edit router)
   pledges.add_routes(edit router)
   donor_view.add_routes(edit router)
+  reports.add_routes(edit router)
   router.health("/healthz", () => true)
 }
 

@@ -136,3 +136,7 @@ pub fn promise(by: TestClient, donor: Int, cents: Int) -> Int {
   body = json.object().put("donor_id", donor).put("election_id", 1).put("cents", cents).finish()
   created(by.post("/pledges", body))
 }
+
+pub fn file_through(day: Str) -> Reply {
+  treasurer().post("/reports", json.object().put("through", day).finish())
+}
