@@ -11,7 +11,7 @@ pub type Migrations {}
 pub Migrations is db.Schema {
   plain = tables.plain([
     "election", "donor", "gift", "part", "refund", "proposal", "marriage", "pledge", "report",
-    "report_line",
+    "report_line", "amendment",
   ])
 
   steps = [
@@ -213,5 +213,30 @@ pub Migrations is db.Schema {
       "report_line",
       "new.number <= (select line_count from report where id = new.report_id)",
     ),
+    db.step(
+      "create_amendment",
+      """
+        create table amendment (
+          id bigserial primary key,
+          report_id bigint not null references report,
+          action text not null check (action in ('remove', 'add')),
+          cause text not null,
+          made_at timestamptz not null default now(),
+          dated date not null,
+          election_id bigint not null,
+          gift_id bigint not null,
+          refund_id bigint,
+          cents bigint not null,
+          person_id bigint not null,
+          name text not null,
+          address text,
+          occupation text,
+          employer text);
+        create index on amendment (report_id, id);
+        create index on amendment (gift_id)
+        """,
+    ),
+    db_rules.on_update("amendment_is_final", "amendment", "false"),
+    db_rules.on_delete("amendment_is_kept", "amendment", "false"),
   ]
 }

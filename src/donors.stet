@@ -9,6 +9,7 @@ import server/row
 import server/verbs { Verbs }
 import ./access { Worker }
 import ./ids { DonorId }
+import ./recheck
 import ./values { Paging, Words }
 
 pub fn add_routes(edit router: http.Router<Text>) {
@@ -89,7 +90,7 @@ fn add_donor(_: Worker, edit tx: Tx, new: Details) -> Created<Donor> {
 }
 
 fn correct_donor(_: Worker, edit tx: Tx, id: DonorId, patch: http.Patch<Details>) -> Donor {
-  Donor { name, address, occupation, employer, .. } = find(edit tx, id)
+  Donor { person_id, name, address, occupation, employer, .. } = find(edit tx, id)
   new = patch.applied_to(Details { name, address, occupation, employer })
   tx.execute("""
     update donor
@@ -97,5 +98,6 @@ fn correct_donor(_: Worker, edit tx: Tx, id: DonorId, patch: http.Patch<Details>
       employer = {new.employer}
     where id = {id}
     """)
+  recheck.people(edit tx, [person_id], :corrected_details)
   find(edit tx, id)
 }

@@ -54,7 +54,7 @@ fn change_limit(_: Treasurer, edit tx: Tx, id: ElectionId, new: NewLimit) -> Ele
     group by donor.person_id
     having sum(part.cents) > {min(before.limit_cents, new.limit_cents)}
     """)
-  for batch in affected.chunks(500) { recheck.people(edit tx, batch) }
+  for batch in affected.chunks(500) { recheck.refund_tasks(edit tx, batch) }
 
   Election { ..before, limit_cents: new.limit_cents }
 }

@@ -87,7 +87,7 @@ fn add_gift(worker: Worker, edit tx: Tx, new: NewGift) -> Created<GiftWithParts>
     returning id
     """))
   tx.execute("insert into part (gift_id, donor_id, cents) values ({id}, {donor.id}, {new.cents})")
-  recheck.people(edit tx, [donor.person_id])
+  recheck.people(edit tx, [donor.person_id], :new_gift)
   Created(with_parts(edit tx, id))
 }
 
@@ -101,6 +101,6 @@ fn void_gift(treasurer: Treasurer, edit tx: Tx, id: GiftId) -> GiftWithParts {
 
   tx.execute("update gift set voided_by = {access.account_id(treasurer.id)} where id = {id}")
   givers = attributed.map(part => donors.find(edit tx, part.donor_id).person_id)
-  recheck.people(edit tx, givers)
+  recheck.people(edit tx, givers, :voided_gift)
   with_parts(edit tx, id)
 }

@@ -13,6 +13,8 @@
 //   database won't mark the proposal as approved.
 // - A filed report changes. Its lines are copies, and the database refuses to update, delete or add
 //   to them.
+// - A filed report is out of date and no amendment says so. `recheck.people` compares the two, and
+//   records the difference.
 
 import cores
 import keys
@@ -23,6 +25,7 @@ import server/db { Db, Tx }
 import server/http
 import ./access { Role }
 import ./accounts
+import ./amendments
 import ./database
 import ./donor_view
 import ./donors
@@ -45,6 +48,7 @@ fn add_routes(edit router: http.Router<Text>) {
   pledges.add_routes(edit router)
   donor_view.add_routes(edit router)
   reports.add_routes(edit router)
+  amendments.add_routes(edit router)
   router.health("/healthz", () => true)
 }
 

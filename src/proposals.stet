@@ -8,6 +8,7 @@ import server/http { Created }
 import server/row
 import server/verbs { Verbs }
 import ./access { Treasurer, Worker }
+import ./amendments { Cause }
 import ./calendar
 import ./ids { DonorId, ProposalId }
 import ./merges { Merge, Separation }
@@ -119,13 +120,13 @@ fn record_agreement(worker: Worker, edit tx: Tx, id: ProposalId, new: NewAgreeme
 fn approve_proposal(treasurer: Treasurer, edit tx: Tx, id: ProposalId) -> Proposal {
   proposal = find_pending(edit tx, id)
   agreed_by = proposal.agreement.map(agreement => agreement.value.signed_by)
-  touched = match proposal.change.value {
-    :merge(merge) => merge.apply(edit tx)
-    :separation(separation) => separation.apply(edit tx)
-    :reattribution(reattribution) => reattribution.apply(edit tx, agreed_by)
+  (touched, cause) = match proposal.change.value {
+    :merge(merge) => (merge.apply(edit tx), Cause.merge)
+    :separation(separation) => (separation.apply(edit tx), Cause.separation)
+    :reattribution(move) => (move.apply(edit tx, agreed_by), Cause.reattribution)
   }
 
-  recheck.people(edit tx, touched)
+  recheck.people(edit tx, touched, cause)
   decide(edit tx, treasurer, id, :approved)
 }
 

@@ -1,7 +1,8 @@
-// Brings refund tasks into line with the gifts and the limits. A change calls this in its own
+// Brings refund tasks and amendments into line with the register. A change calls this in its own
 // transaction, so nobody sees the one without the other.
 import sql { Row }
 import server/db { Tx }
+import ./amendments { Cause }
 import ./difference
 import ./ids { DonorId, ElectionId }
 import ./limits { Holding }
@@ -13,7 +14,13 @@ data Counted is Row { against: Allowance, holding: Holding }
 data Task is Row { part_id: Int, cents: Cents }
 
 // Takes the ids of the people whom a change has touched, as they are after it.
-pub fn people(edit tx: Tx, person_ids: [DonorId]) {
+pub fn people(edit tx: Tx, person_ids: [DonorId], cause: Cause) {
+  refund_tasks(edit tx, person_ids)
+  amendments.record(edit tx, person_ids, cause)
+}
+
+// This is enough by itself after a change of limit, since no report shows one.
+pub fn refund_tasks(edit tx: Tx, person_ids: [DonorId]) {
   counted = tx.all<Counted>("""
     select donor.person_id, gift.election_id, election.limit_cents,
       gift.received_on, part.gift_id, part.id as part_id, part.cents - part.refunded_cents as cents

@@ -10,6 +10,7 @@ import ./access { Treasurer, Worker }
 import ./calendar
 import ./gifts
 import ./ids { DonorId, ElectionId, GiftId, RefundId }
+import ./recheck
 import ./values { Cents, Paging }
 
 pub fn add_routes(edit router: http.Router<Text>) {
@@ -55,8 +56,7 @@ fn list_refunds(_: Worker, filter: Filter, paging: Paging) -> Page<Refund> {
 
 data Payment is Json { paid_on: Date }
 
-// Records that the money has gone back. That takes away just this task's excess, so the person's
-// other tasks need no recheck.
+// Records that the money has gone back.
 fn pay_refund(treasurer: Treasurer, edit tx: Tx, id: RefundId, payment: Payment) -> Refund {
   refund = find(edit tx, id)
   if refund.status != :open {
@@ -77,5 +77,6 @@ fn pay_refund(treasurer: Treasurer, edit tx: Tx, id: RefundId, payment: Payment)
     update part set refunded_cents = refunded_cents + {refund.cents}
     where id = (select refund.part_id from refund where refund.id = {id})
     """)
+  recheck.people(edit tx, [refund.person_id], :paid_refund)
   find(edit tx, id)
 }

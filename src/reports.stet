@@ -49,6 +49,8 @@ pub const line_columns: Sql = """
   dated, election_id, gift_id, refund_id, cents, person_id, name, address, occupation, employer
   """
 
+pub const line_order: Sql = "dated, gift_id, refund_id nulls first, person_id"
+
 // The lines that reports would have if they were all filed now.
 pub fn current_lines() -> sql.Rows<Line> {
   """
@@ -115,8 +117,7 @@ fn file_report(treasurer: Treasurer, edit tx: Tx, new: NewReport) -> Created<Rep
     """))
   tx.execute("""
     insert into report_line (report_id, number, {line_columns})
-    select {report.id},
-      row_number() over (order by dated, gift_id, refund_id nulls first, person_id), {line_columns}
+    select {report.id}, row_number() over (order by {line_order}), {line_columns}
     from {lines} line
     """)
   Created(report)
