@@ -5,3 +5,6 @@ limits src/main.stet
   may listen on ($HOST or 127.0.0.1):($PORT or 8080)
   may connect to $DATABASE_URL
   nobody may use db.unchecked
+
+  // A route takes one of src/access's callers, so that it can't write without waiting its turn.
+  only src/access may use http.SignedIn.admit, http.Staff.admit, http.MaybeStaff.admit, verbs.HasRole.admit

@@ -1,19 +1,56 @@
-// Who is calling. A handler's first parameter is a `Worker`, which is anyone with an account, or a
-// `Treasurer`. There is one campaign, and all of its workers may read its whole register.
+// Who is calling. There is one campaign, and anyone with an account may read its whole register.
 import json { Json }
 import keys
 import sql { Row }
 import server/auth
+import server/db { Tx }
 import server/http { SignedIn, Staff }
+import server/row
 import server/tables
+import server/verbs
 
 // In order of rank, since the library knows a role by its number.
 pub type Role = volunteer | treasurer
 pub Role is Json
 pub Role is Row
 
-pub type Worker = SignedIn<Text>
-pub type Treasurer = Staff<Text>
+// Anyone with an account, on a route that saves nothing.
+pub check Reader {}
+
+pub Reader is verbs.Caller<Text> {
+  checks = []
+  may_write = false
+  fn admit(take _by: SignedIn<Text>, _given: (), edit _tx: verbs.NoDatabase) -> Reader { Reader {} }
+}
+
+// Anyone with an account, when it's their turn to write.
+pub check Worker { pub account_id: Int }
+
+pub Worker is verbs.Caller<Text> {
+  checks = ["turn"]
+  fn admit(take by: SignedIn<Text>, _given: (), edit tx: Tx) -> Worker {
+    take_turn(edit tx)
+    Worker { account_id: account_number(by.id) }
+  }
+}
+
+// A treasurer, when it's their turn to write.
+pub check Treasurer { pub account_id: Int, staff: Staff<Text> }
+
+pub Treasurer is verbs.Caller<Text> {
+  checks = ["turn"]
+  fn admit(take by: Staff<Text>, _given: (), edit tx: Tx) -> Treasurer {
+    take_turn(edit tx)
+    Treasurer { account_id: account_number(by.id), staff: by }
+  }
+}
+
+// Changes run one at a time, across all copies of the server, so what a handler has read is still
+// true when it commits. Serializable transactions would do that too, but a long one, such as filing
+// a large report, then loses to the volunteers' short ones on every try.
+fn take_turn(edit tx: Tx) {
+  _ = row.required(tx.one<Int>("select id from writing_turn for update"))
+}
 
 // The first migration adds this account, which is a treasurer's.
 const admin_id: Str = "1"
@@ -36,7 +73,7 @@ pub fn sign_in(request: http.SignInRequest, admin_token: keys.Key) -> auth.SignI
   })
 }
 
-pub fn account_id(caller_id: Str) -> Int {
+fn account_number(caller_id: Str) -> Int {
   caller_id.to_int() else panic("sign_in gives each caller their account's number")
 }
 
@@ -48,5 +85,5 @@ Accounts is tables.OfMember {
 }
 
 pub fn accounts(treasurer: Treasurer) -> sql.Writable<Accounts, sql.Everyone> {
-  Accounts.whole().for_staff(treasurer)
+  Accounts.whole().for_staff(treasurer.staff)
 }

@@ -5,7 +5,7 @@ import sql { Row }
 import server/db { Page, Tx }
 import server/http
 import server/verbs { Verbs }
-import ./access { Worker }
+import ./access { Reader }
 import ./difference
 import ./ids { DonorId, GiftId, ReportId }
 import ./reports { Line, line_columns, line_order }
@@ -33,7 +33,7 @@ Action is Row
 
 data Amendment is Json, Row { id: Int, action: Action, cause: Cause, made_at: Moment, line: Line }
 
-fn list_amendments(_: Worker, edit tx: Tx, id: ReportId, paging: Paging) -> Page<Amendment> {
+fn list_amendments(_: Reader, edit tx: Tx, id: ReportId, paging: Paging) -> Page<Amendment> {
   report = reports.find(edit tx, id)
   rows: sql.Rows<Amendment> = "select * from amendment where report_id = {report.id}"
   tx.page<Amendment>(rows, "id", paging.page())

@@ -11,7 +11,7 @@ pub type Migrations {}
 pub Migrations is db.Schema {
   plain = tables.plain([
     "election", "donor", "gift", "part", "refund", "proposal", "marriage", "pledge", "report",
-    "report_line", "amendment",
+    "report_line", "amendment", "writing_turn",
   ])
 
   steps = [
@@ -238,5 +238,13 @@ pub Migrations is db.Schema {
     ),
     db_rules.on_update("amendment_is_final", "amendment", "false"),
     db_rules.on_delete("amendment_is_kept", "amendment", "false"),
+    // Every change begins by locking this one row.
+    db.step(
+      "create_writing_turn",
+      """
+        create table writing_turn (id bigint primary key check (id = 1));
+        insert into writing_turn values (1)
+        """,
+    ),
   ]
 }

@@ -7,7 +7,7 @@ import server/db { Tx }
 import server/http
 import server/row
 import server/verbs { Verbs }
-import ./access { Worker }
+import ./access { Reader }
 import ./donors { Donor, Person }
 import ./elections { Election }
 import ./ids { DonorId, ElectionId, GiftId }
@@ -94,7 +94,7 @@ data View is Json {
 }
 
 // Any of a person's records leads to the same view.
-fn show_donor(_: Worker, edit tx: Tx, id: DonorId) -> View {
+fn show_donor(_: Reader, edit tx: Tx, id: DonorId) -> View {
   person_id = donors.find(edit tx, id).person_id
   person = row.required(tx.find<Person>(donors.people(), person_id))
   gifts = given_by(edit tx, person_id)

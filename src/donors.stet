@@ -7,7 +7,7 @@ import server/db { Page, Tx }
 import server/http { Created }
 import server/row
 import server/verbs { Verbs }
-import ./access { Worker }
+import ./access { Reader, Worker }
 import ./ids { DonorId }
 import ./recheck
 import ./values { Paging, Words }
@@ -63,7 +63,7 @@ pub fn people() -> sql.Rows<Person> {
 
 data Search is http.Query { name: Text? = none, missing_details: Bool? = none }
 
-fn list_people(_: Worker, search: Search, paging: Paging) -> Page<Person> {
+fn list_people(_: Reader, search: Search, paging: Paging) -> Page<Person> {
   var rows = people()
   if search.name is some(name) {
     rows = rows.where("""

@@ -5,7 +5,7 @@ import sql { Row }
 import server/db { Page, Tx }
 import server/http { Created }
 import server/verbs { Verbs }
-import ./access { Treasurer, Worker }
+import ./access { Reader, Treasurer }
 import ./ids { DonorId, ElectionId }
 import ./recheck
 import ./values { Cents, Paging, Words }
@@ -13,7 +13,9 @@ import ./values { Cents, Paging, Words }
 pub fn add_routes(edit router: http.Router<Text>) {
   router.read("GET /elections", list_elections)
   router.change("POST /elections", add_election)
-  router.change("PUT /elections/:id/limit", change_limit)
+  router.with(http.Options { time_limit: 5m }, slow => {
+    slow.change("PUT /elections/:id/limit", change_limit)
+  })
 }
 
 pub data Election is Json, Row { id: ElectionId, name: Text, limit_cents: Cents }
@@ -23,7 +25,7 @@ pub fn find(edit tx: Tx, id: ElectionId) -> Election {
     else fail error.not_found("There's no election {id}.")
 }
 
-fn list_elections(_: Worker, paging: Paging) -> Page<Election> {
+fn list_elections(_: Reader, paging: Paging) -> Page<Election> {
   rows: sql.Rows<Election> = "select * from election"
   db.page<Election>(rows, "id", paging.page())
 }

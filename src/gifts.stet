@@ -9,7 +9,7 @@ import server/db { Page, Tx }
 import server/http { Created }
 import server/row
 import server/verbs { Verbs }
-import ./access { Treasurer, Worker }
+import ./access { Reader, Treasurer, Worker }
 import ./calendar
 import ./donors
 import ./elections
@@ -58,12 +58,12 @@ fn with_parts(edit tx: Tx, id: GiftId) -> GiftWithParts {
   GiftWithParts { gift: format.Flat(find(edit tx, id)), parts: parts_of(edit tx, id) }
 }
 
-fn list_gifts(_: Worker, paging: Paging) -> Page<Gift> {
+fn list_gifts(_: Reader, paging: Paging) -> Page<Gift> {
   rows: sql.Rows<Gift> = "select * from gift"
   db.page<Gift>(rows, "received_on, id", paging.page())
 }
 
-fn show_gift(_: Worker, edit tx: Tx, id: GiftId) -> GiftWithParts { with_parts(edit tx, id) }
+fn show_gift(_: Reader, edit tx: Tx, id: GiftId) -> GiftWithParts { with_parts(edit tx, id) }
 
 data NewGift is Json {
   donor_id: DonorId,
@@ -83,7 +83,7 @@ fn add_gift(worker: Worker, edit tx: Tx, new: NewGift) -> Created<GiftWithParts>
   id = row.required(tx.execute_one<GiftId>("""
     insert into gift (donor_id, election_id, received_on, cents, pledge_id, entered_by)
     values ({donor.id}, {election.id}, {new.received_on}, {new.cents}, {new.pledge_id},
-      {access.account_id(worker.id)})
+      {worker.account_id})
     returning id
     """))
   tx.execute("insert into part (gift_id, donor_id, cents) values ({id}, {donor.id}, {new.cents})")
@@ -99,7 +99,7 @@ fn void_gift(treasurer: Treasurer, edit tx: Tx, id: GiftId) -> GiftWithParts {
     fail error.conflict("Part of that gift has been refunded.", code: "refunded")
   }
 
-  tx.execute("update gift set voided_by = {access.account_id(treasurer.id)} where id = {id}")
+  tx.execute("update gift set voided_by = {treasurer.account_id} where id = {id}")
   givers = attributed.map(part => donors.find(edit tx, part.donor_id).person_id)
   recheck.people(edit tx, givers, :voided_gift)
   with_parts(edit tx, id)

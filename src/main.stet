@@ -15,6 +15,8 @@
 //   to them.
 // - A filed report is out of date and no amendment says so. `recheck.people` compares the two, and
 //   records the difference.
+// - Two changes each miss what the other did. A route that writes has to take a `Worker` or a
+//   `Treasurer`, and admitting either takes the register's one lock.
 
 import cores
 import keys
@@ -67,9 +69,9 @@ pub fn main() {
   // Check the settings first, since a migration can't be undone.
   http_config.validate(host)
 
-  // Transactions behave as if they ran one at a time, across all copies of the server. So what a
-  // handler has checked is still true when it commits.
-  var opened = db.open_from_settings(db.all_serializable(), plain: db.plain_of<database.Migrations>)
+  // This level is enough because changes take turns (access.stet).
+  var opened =
+    db.open_from_settings(db.all_read_committed(), plain: db.plain_of<database.Migrations>)
   opened.migrate<database.Migrations>()
 
   cores.each(config.core_count(port), _ => {

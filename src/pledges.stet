@@ -7,7 +7,7 @@ import server/db { Tx }
 import server/http { Created }
 import server/row
 import server/verbs { Verbs }
-import ./access { Worker }
+import ./access { Reader, Worker }
 import ./donors { Donor }
 import ./elections
 import ./ids { DonorId, ElectionId, PledgeId }
@@ -54,7 +54,7 @@ pub fn verify_payable(edit tx: Tx, id: PledgeId, giver: Donor, election_id: Elec
   }
 }
 
-fn show_pledge(_: Worker, edit tx: Tx, id: PledgeId) -> Pledge { find(edit tx, id) }
+fn show_pledge(_: Reader, edit tx: Tx, id: PledgeId) -> Pledge { find(edit tx, id) }
 
 data NewPledge is Json {
   donor_id: DonorId,

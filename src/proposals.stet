@@ -7,7 +7,7 @@ import server/db { Page, Tx }
 import server/http { Created }
 import server/row
 import server/verbs { Verbs }
-import ./access { Treasurer, Worker }
+import ./access { Reader, Treasurer, Worker }
 import ./amendments { Cause }
 import ./calendar
 import ./ids { DonorId, ProposalId }
@@ -65,13 +65,13 @@ fn find_pending(edit tx: Tx, id: ProposalId) -> Proposal {
 
 data Filter is http.Query { status: Status? = none }
 
-fn list_proposals(_: Worker, filter: Filter, paging: Paging) -> Page<Proposal> {
+fn list_proposals(_: Reader, filter: Filter, paging: Paging) -> Page<Proposal> {
   var rows: sql.Rows<Proposal> = "select * from proposal"
   if filter.status is some(status) { rows = rows.where("status = {status}") }
   db.page<Proposal>(rows, "id", paging.page())
 }
 
-fn show_proposal(_: Worker, edit tx: Tx, id: ProposalId) -> Proposal { find(edit tx, id) }
+fn show_proposal(_: Reader, edit tx: Tx, id: ProposalId) -> Proposal { find(edit tx, id) }
 
 // The register may change while a proposal waits, so it's verified again as it's applied.
 fn add_proposal(worker: Worker, edit tx: Tx, change: Change) -> Created<Proposal> {
@@ -83,7 +83,7 @@ fn add_proposal(worker: Worker, edit tx: Tx, change: Change) -> Created<Proposal
 
   Created(row.required(tx.execute_one<Proposal>("""
     insert into proposal (change, proposed_by)
-    values ({json.AsText(change)}, {access.account_id(worker.id)}) returning *
+    values ({json.AsText(change)}, {worker.account_id}) returning *
     """)))
 }
 
@@ -106,12 +106,7 @@ fn record_agreement(worker: Worker, edit tx: Tx, id: ProposalId, new: NewAgreeme
     fail error.conflict("An agreement is already recorded.", code: "already_agreed")
   }
 
-  agreement = Agreement {
-    signed_by,
-    signed_on,
-    document,
-    recorded_by: access.account_id(worker.id),
-  }
+  agreement = Agreement { signed_by, signed_on, document, recorded_by: worker.account_id }
 
   tx.execute("update proposal set agreement = {json.AsText(agreement)} where id = {id}")
   find(edit tx, id)
@@ -138,7 +133,7 @@ fn reject_proposal(treasurer: Treasurer, edit tx: Tx, id: ProposalId) -> Proposa
 fn decide(edit tx: Tx, treasurer: Treasurer, id: ProposalId, status: Status) -> Proposal {
   tx.execute("""
     update proposal
-    set status = {status}, decided_by = {access.account_id(treasurer.id)}, decided_at = now()
+    set status = {status}, decided_by = {treasurer.account_id}, decided_at = now()
     where id = {id}
     """)
   find(edit tx, id)

@@ -6,7 +6,7 @@ import time { Date }
 import server/db { Page, Tx }
 import server/http
 import server/verbs { Verbs }
-import ./access { Treasurer, Worker }
+import ./access { Reader, Treasurer }
 import ./calendar
 import ./gifts
 import ./ids { DonorId, ElectionId, GiftId, RefundId }
@@ -48,7 +48,7 @@ fn find(edit tx: Tx, id: RefundId) -> Refund { error.found(tx.find<Refund>(rows(
 
 data Filter is http.Query { status: Status? = none }
 
-fn list_refunds(_: Worker, filter: Filter, paging: Paging) -> Page<Refund> {
+fn list_refunds(_: Reader, filter: Filter, paging: Paging) -> Page<Refund> {
   var wanted = rows()
   if filter.status is some(status) { wanted = wanted.where("status = {status}") }
   db.page<Refund>(wanted, "id", paging.page())
@@ -70,7 +70,7 @@ fn pay_refund(treasurer: Treasurer, edit tx: Tx, id: RefundId, payment: Payment)
 
   tx.execute("""
     update refund
-    set status = 'paid', paid_on = {payment.paid_on}, paid_by = {access.account_id(treasurer.id)}
+    set status = 'paid', paid_on = {payment.paid_on}, paid_by = {treasurer.account_id}
     where id = {id}
     """)
   tx.execute("""

@@ -7,7 +7,7 @@ import server/db { Page, Tx }
 import server/http { Created }
 import server/row
 import server/verbs { Verbs }
-import ./access { Treasurer, Worker }
+import ./access { Reader, Treasurer }
 import ./calendar
 import ./donors
 import ./ids { DonorId, ElectionId, GiftId, RefundId, ReportId }
@@ -17,7 +17,7 @@ pub fn add_routes(edit router: http.Router<Text>) {
   router.read("GET /reports", list_reports)
   router.query("GET /reports/:id", show_report)
   router.query("GET /reports/:id/lines", list_lines)
-  router.change("POST /reports", file_report)
+  router.with(http.Options { time_limit: 5m }, slow => slow.change("POST /reports", file_report))
 }
 
 // It covers the days after `starts_after`, which is where the report before it ended.
@@ -79,16 +79,16 @@ pub fn find(edit tx: Tx, id: ReportId) -> Report {
   error.found(tx.one<Report>("select * from report where id = {id}"))
 }
 
-fn list_reports(_: Worker, paging: Paging) -> Page<Report> {
+fn list_reports(_: Reader, paging: Paging) -> Page<Report> {
   rows: sql.Rows<Report> = "select * from report"
   db.page<Report>(rows, "id", paging.page())
 }
 
-fn show_report(_: Worker, edit tx: Tx, id: ReportId) -> Report { find(edit tx, id) }
+fn show_report(_: Reader, edit tx: Tx, id: ReportId) -> Report { find(edit tx, id) }
 
 data FiledLine is Json, Row { number: Int, line: Line }
 
-fn list_lines(_: Worker, edit tx: Tx, id: ReportId, paging: Paging) -> Page<FiledLine> {
+fn list_lines(_: Reader, edit tx: Tx, id: ReportId, paging: Paging) -> Page<FiledLine> {
   report = find(edit tx, id)
   rows: sql.Rows<FiledLine> = "select * from report_line where report_id = {report.id}"
   tx.page<FiledLine>(rows, "number", paging.page())
@@ -110,7 +110,7 @@ fn file_report(treasurer: Treasurer, edit tx: Tx, new: NewReport) -> Created<Rep
 
   report = row.required(tx.execute_one<Report>("""
     insert into report (starts_after, through, filed_by, line_count, net_cents)
-    select {starts_after}::date, {new.through}::date, {access.account_id(treasurer.id)},
+    select {starts_after}::date, {new.through}::date, {treasurer.account_id},
       count(*), coalesce(sum(line.cents), 0)
     from {lines} line
     returning *
