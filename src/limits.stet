@@ -9,6 +9,12 @@ pub data Holding is Row { received_on: Date, gift_id: Int, part_id: Int, cents: 
 // Gifts of the same day count in the order that they were entered.
 fn Holding.place(self) -> (Int, Int, Int) { (@received_on.day_number(), @gift_id, @part_id) }
 
+// The order that's promised. It doesn't call `place`, so that a slip there can't change the claim.
+spec fn came_first(one: Holding, other: Holding) -> Bool {
+  one.received_on.day_number() < other.received_on.day_number()
+    or (one.received_on == other.received_on and one.gift_id < other.gift_id)
+}
+
 spec fn total(holdings: [Holding]) -> Int { holdings.sum(holding => holding.cents) }
 
 pub data Assessed { holding: Holding, excess: Cents }
@@ -27,7 +33,7 @@ pub fn assess(holdings: [Holding], limit: Cents) -> List<Assessed> {
   // A gift is touched only if every later one is refunded in full.
   claim every earlier in result {
     every later in result {
-      if earlier.excess > 0 and earlier.holding.place() < later.holding.place() {
+      if earlier.excess > 0 and came_first(earlier.holding, later.holding) {
         later.excess == later.holding.cents
       }
     }
