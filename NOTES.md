@@ -19,3 +19,26 @@
 5. Only the treasurer sets a limit, or approves a merge, a separation or a reattribution.
 6. A filed report never changes.
 7. A filed report, read with its amendment entries, says what the register says today.
+
+## Other rules
+- Of two gifts on one day, the one entered last is the later. A moved part keeps its gift's date.
+- A gift over the limit is accepted, and gets a refund task.
+- A refund task's amount never changes. It's canceled, and another is opened.
+- A person has the kept record's name and details. One that it lacks comes from the newest of their
+  other records that has it.
+- Gifts, pledges and marriages stay on the record that they were entered under, and leave with it.
+- A separation undoes one merge, so the record takes along those that had been merged into it.
+- A merge joins up to 100 duplicates to the kept record. None may be merged into another already, and
+  no two may be married to each other.
+- A reattribution needs a recorded marriage, and can't move money that has been refunded. Removing the
+  marriage later moves nothing back.
+- A proposal is checked again at approval. If it no longer fits, that gets 409 and it stays pending.
+- A treasurer may approve their own proposal.
+- A gift can't be edited, only voided and entered again, and can't be voided once any of it is refunded.
+- A pledge uses none of the allowance. A gift that names it pays it by the gift's whole amount, whatever
+  is later refunded or moved, for as long as both are under one person and the gift isn't void.
+- A report lists gifts by the day received, and paid refunds, as negative lines, by the day paid.
+- Not only merges amend a report. So do separations, reattributions, voids, corrected details, and gifts
+  or payments that are dated in its period.
+- No date but a pledge's may be in the future. A day counts once it has begun in any time zone.
+- An amount is at most $1,000,000,000, and a text at most 300 characters.
