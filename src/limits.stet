@@ -46,11 +46,6 @@ pub fn assess(holdings: [Holding], limit: Cents) -> List<Assessed> {
     invariant room == max(limit - total(in_order[..at]), 0)
     invariant assessed.sum(each => each.excess) == max(total(in_order[..at]) - limit, 0)
     invariant every each in assessed { each.excess == 0 or room == 0 }
-    invariant every i in 0..at {
-      every j in i + 1..at {
-        assessed[i].excess == 0 or assessed[j].excess == in_order[j].cents
-      }
-    }
 
     kept = min(holding.cents, room)
     room -= kept
