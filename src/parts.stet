@@ -12,6 +12,12 @@ spec fn cents_of(parts: [Part], donor_id: DonorId) -> Int {
   parts.sum(part => if part.donor_id == donor_id { Int(part.cents) } else { 0 })
 }
 
+spec fn has_one_each(parts: [Part]) -> Bool {
+  every i in 0..parts.size {
+    every j in 0..i { parts[i].donor_id != parts[j].donor_id }
+  }
+}
+
 // Money that has gone back to one donor can't become another's.
 pub fn Part.can_give(self, move: Move) -> Bool {
   @donor_id == move.from_id and move.cents <= @cents - @refunded_cents
@@ -43,6 +49,25 @@ pub fn after(parts: [Part], move: Move, agreed_by: DonorId?) -> List<Part> {
   claim every id: DonorId {
     if succeeds and cents_of(result, id) > cents_of(parts, id) { agreed_by == id }
   }
+
+  // Each part keeps its donor and what has been refunded of it, and a new part has had no refund.
+  claim if succeeds {
+    result.size >= parts.size and every at, part in result {
+      if at < parts.size {
+        part.donor_id == parts[at].donor_id and part.refunded_cents == parts[at].refunded_cents
+      } else {
+        part.refunded_cents == 0
+      }
+    }
+  }
+
+  // Nobody is left having been refunded more than they gave.
+  claim if succeeds and every part in parts { part.refunded_cents <= part.cents } {
+    every part in result { part.refunded_cents <= part.cents }
+  }
+
+  // Parts are saved by donor, so a second one would overwrite the first.
+  claim if succeeds and has_one_each(parts) { has_one_each(result) }
 
   if agreed_by != move.to_id { fail Refusal.needs_agreement }
   giver = parts.find_where(part => part.can_give(move)) else fail Refusal.more_than_held
