@@ -246,5 +246,51 @@ pub Migrations is db.Schema {
         insert into writing_turn values (1)
         """,
     ),
+    db_rules.on_delete("refund_is_kept", "refund", "false"),
+    db_rules.on_insert("refund_begins_open", "refund", "new.status = 'open'"),
+    // A second refund of one excess would take the person below the limit.
+    db_rules.on_update(
+      "only_excess_is_paid",
+      "refund",
+      """
+        new.status <> 'paid' or (
+          select election.limit_cents <= (
+            select sum(part.cents - part.refunded_cents)
+            from donor
+            join part on part.donor_id = donor.id
+            join gift on gift.id = part.gift_id
+            where donor.person_id = payee.person_id and gift.election_id = election.id
+              and gift.voided_by is null)
+          from part paid_part
+          join donor payee on payee.id = paid_part.donor_id
+          join gift paid_gift on paid_gift.id = paid_part.gift_id
+          join election on election.id = paid_gift.election_id
+          where paid_part.id = new.part_id)
+        """,
+    ),
+    // A refund names only its part. These keep it about the same donor and the same gift.
+    db_rules.on_update(
+      "part_stays_put",
+      "part",
+      "new.id = old.id and new.gift_id = old.gift_id and new.donor_id = old.donor_id",
+    ),
+    db_rules.on_delete("part_is_kept", "part", "false"),
+    db_rules.on_update(
+      "gift_is_only_voided",
+      "gift",
+      """
+        old.voided_by is null and new.donor_id = old.donor_id and new.cents = old.cents
+        and new.election_id = old.election_id and new.received_on = old.received_on
+        and new.pledge_id is not distinct from old.pledge_id and new.entered_by = old.entered_by
+        """,
+    ),
+    db_rules.always(
+      "void_gift_has_no_refund",
+      "gift",
+      """
+        voided_by is null
+        or not exists (select 1 from part where part.gift_id = gift.id and part.refunded_cents > 0)
+        """,
+    ),
   ]
 }

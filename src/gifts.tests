@@ -1,8 +1,9 @@
 import keys
 import server/scenarios
 import ./scene {
-  created, database_refuses, enter_donor, give, marry, open_refunds, pay, propose_move, reattribute,
-  refusal, send_gift, test_keys, treasurer, with_campaign,
+  add_election, created, database_refuses, database_refuses_together, enter_donor, give, marry,
+  open_refunds, pay, propose_move, reattribute, refusal, send_gift, test_keys, treasurer,
+  with_campaign,
 }
 
 with scenarios
@@ -52,6 +53,24 @@ test "the database refuses parts that don't total their gift" {
     expect database_refuses("parts_total_gift", "update part set cents = 249")
     expect database_refuses("parts_total_gift", "update gift set cents = 251")
     expect database_refuses("parts_total_gift", "delete from part")
+  })
+}
+
+test "the database refuses to edit or erase a gift, or to bring a void one back" {
+  with_campaign(volunteer => {
+    gift = give(volunteer, enter_donor(volunteer, "Ann"), 250, "2027-01-05")
+    _ = (enter_donor(volunteer, "Bo"), add_election("General", 1000))
+    expect database_refuses("gift_is_only_voided", "update gift set received_on = '2027-01-06'")
+    expect database_refuses("gift_is_only_voided", "update gift set donor_id = 2")
+    expect database_refuses("gift_is_only_voided", "update gift set election_id = 2")
+    expect database_refuses_together("gift_is_only_voided", [
+      "update gift set cents = 1",
+      "update part set cents = 1",
+    ])
+    expect database_refuses_together("part_is_kept", ["delete from part", "delete from gift"])
+
+    expect treasurer().post("/gifts/{gift}/void", "").status() == 200
+    expect database_refuses("gift_is_only_voided", "update gift set voided_by = null")
   })
 }
 

@@ -2,8 +2,8 @@ import keys
 import tasks
 import server/scenarios
 import ./scene {
-  add_election, database_refuses, enter_donor, give, open_refunds, pay, refusal, set_limit,
-  test_keys, with_campaign,
+  add_election, database_refuses, database_refuses_together, enter_donor, give, open_refunds, pay,
+  refusal, set_limit, test_keys, with_campaign,
 }
 
 with scenarios
@@ -97,5 +97,29 @@ test "the database refuses to reopen a refund, or to refund more than was given"
       "insert into refund (part_id, cents) values (1, 1001)",
     )
     expect database_refuses("refunds_fit_part", "delete from refund")
+  })
+}
+
+test "the database won't let a paid refund be erased, repeated or put on another donor" {
+  with_campaign(volunteer => {
+    _ = give(volunteer, enter_donor(volunteer, "Ann"), 1300, "2027-01-10")
+    _ = enter_donor(volunteer, "Bo")
+    expect pay(1, "2027-01-20").status() == 200
+
+    expect database_refuses_together("refund_is_kept", [
+      "delete from refund",
+      "update part set refunded_cents = 0",
+    ])
+    expect database_refuses_together("refund_begins_open", [
+      "insert into refund (part_id, cents, status, paid_on) values (1, 300, 'paid', '2027-01-21')",
+      "update part set refunded_cents = 600",
+    ])
+    expect database_refuses_together("only_excess_is_paid", [
+      "insert into refund (part_id, cents) values (1, 1)",
+      "update refund set status = 'paid', paid_on = '2027-01-21' where status = 'open'",
+      "update part set refunded_cents = 301",
+    ])
+    expect database_refuses("part_stays_put", "update part set donor_id = 2")
+    expect database_refuses("void_gift_has_no_refund", "update gift set voided_by = 1")
   })
 }

@@ -61,8 +61,15 @@ pub fn give(by: TestClient, donor: Int, cents: Int, day: Str, election: Int = 1)
 
 // Goes around the server, and returns whether the named rule or constraint stopped the statement.
 pub fn database_refuses(rule: Str, statement: sql.Statement) -> Bool {
+  database_refuses_together(rule, [statement])
+}
+
+// The same, for several statements in one transaction.
+pub fn database_refuses_together(rule: Str, statements: [sql.Statement]) -> Bool {
   with db.Pool = db.new_pool(), db.Db = test_db.of_scene() {
-    db.transaction(tx => tx.execute(statement)) catch e { return e.detail().contains(rule) }
+    db.transaction(tx => for statement in statements { tx.execute(statement) }) catch e {
+      return e.detail().contains(rule)
+    }
   }
 
   false
