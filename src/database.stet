@@ -292,5 +292,50 @@ pub Migrations is db.Schema {
         or not exists (select 1 from part where part.gift_id = gift.id and part.refunded_cents > 0)
         """,
     ),
+    // The next rule needs a column to find a gift's proposals by, or each would check every part.
+    // A rewrite can't lose a write here, since changes run at read committed.
+    db.step(
+      "find_proposals_by_gift",
+      """
+        alter table proposal add gift_id bigint references gift
+          generated always as ((change->>'gift_id')::bigint) stored;
+        create index on proposal (gift_id)
+        """,
+    ).rewrite_while_serving(),
+    // A part is what was entered under its donor, with what approved reattributions have moved.
+    // Each of those has an agreement, by reattribution_is_agreed.
+    db_rules.always(
+      "part_follows_agreements",
+      "part",
+      """
+        cents = (
+          select case when gift.donor_id = part.donor_id then gift.cents else 0 end
+          from gift where gift.id = part.gift_id
+        ) + (
+          select coalesce(sum((change->>'cents')::bigint * case part.donor_id
+            when (change->>'to_id')::bigint then 1
+            when (change->>'from_id')::bigint then -1
+            else 0 end), 0)
+          from proposal
+          where proposal.gift_id = part.gift_id and status = 'approved'
+            and change->>'kind' = 'reattribution')
+        """,
+    ),
+    db_rules.on_insert("proposal_begins_pending", "proposal", "new.status = 'pending'"),
+    db_rules.on_update("proposal_is_decided_once", "proposal", "old.status = 'pending'"),
+    db_rules.on_update(
+      "proposal_keeps_its_terms",
+      "proposal",
+      "new.change = old.change and (old.agreement is null or new.agreement = old.agreement)",
+    ),
+    db_rules.on_update(
+      "treasurer_decides",
+      "proposal",
+      """
+        new.status = 'pending'
+        or exists (select 1 from account where id = new.decided_by and role = 'treasurer')
+        """,
+    ),
+    db_rules.on_delete("proposal_is_kept", "proposal", "false"),
   ]
 }

@@ -1,9 +1,11 @@
 import keys
+import sql
 import tasks
 import server/scenarios { TestClient }
 import ./scene {
-  agree, approve, created, database_refuses, enter_donor, give, marry, open_refunds, parts_shown,
-  pay, propose_move, reattribute, refusal, test_keys, treasurer, with_campaign,
+  agree, approve, created, database_refuses, database_refuses_together, enter_donor, give, marry,
+  open_refunds, parts_shown, pay, propose_move, reattribute, refusal, test_keys, treasurer,
+  with_campaign,
 }
 
 with scenarios
@@ -75,5 +77,60 @@ test "two approvals at once can't move the same cents" {
 
     expect tasks.map_index(2, i => approve(both[i]).status()).sorted() == [200, 409]
     expect parts_shown(gift) == [(ann, 700), (bo, 900)]
+  })
+}
+
+test "the database lets money move only as approved reattributions say" {
+  with_campaign(volunteer => {
+    (ann, bo, gift) = joint_gift(volunteer)
+    rule = "part_follows_agreements"
+    move: List<sql.Statement> = [
+      "update part set cents = 1000",
+      "insert into part (gift_id, donor_id, cents) values ({gift}, {bo}, 600)",
+    ]
+    expect database_refuses("part_stays_put", "update part set donor_id = {bo}")
+    expect database_refuses_together(rule, move)
+
+    proposal = created(propose_move(volunteer, gift, ann, bo, 600))
+    _ = agree(volunteer, proposal, bo)
+    expect database_refuses_together(rule, move)
+    expect database_refuses(rule, "update proposal set status = 'approved', decided_by = 1")
+
+    expect approve(proposal).status() == 200
+    expect database_refuses(rule, "update part set cents = 800")
+  })
+}
+
+test "the database keeps what a spouse agreed to, and takes only a treasurer's decision on it" {
+  with_campaign(volunteer => {
+    (ann, bo, gift) = joint_gift(volunteer)
+    proposal = created(propose_move(volunteer, gift, ann, bo, 600))
+    _ = agree(volunteer, proposal, bo)
+    expect database_refuses(
+      "proposal_keeps_its_terms",
+      "update proposal set change = change || jsonb_build_object('cents', 1600)",
+    )
+    expect database_refuses("proposal_keeps_its_terms", "update proposal set agreement = null")
+    expect database_refuses(
+      "treasurer_decides",
+      "update proposal set status = 'rejected', decided_by = 2",
+    )
+
+    expect approve(proposal).status() == 200
+    expect database_refuses("part_follows_agreements", "delete from proposal")
+
+    undo: sql.Statement = "update part set cents = case when donor_id = {ann} then 1600 else 0 end"
+    expect database_refuses_together("proposal_is_kept", [undo, "delete from proposal"])
+    expect database_refuses_together("proposal_is_decided_once", [
+      undo,
+      "update proposal set status = 'pending'",
+    ])
+    expect database_refuses(
+      "proposal_begins_pending",
+      """
+        insert into proposal (change, status, proposed_by)
+        values (jsonb_build_object('kind', 'merge'), 'approved', 2)
+        """,
+    )
   })
 }
