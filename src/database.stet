@@ -337,5 +337,59 @@ pub Migrations is db.Schema {
         """,
     ),
     db_rules.on_delete("proposal_is_kept", "proposal", "false"),
+    // Every link of a chain has the same person, so that's its end, as long as it has one.
+    db_rules.always(
+      "kept_record_ends_chain",
+      "donor",
+      """
+        kept_id is null
+        or kept_id = (select target.person_id from donor target where target.id = donor.merged_into)
+        """,
+    ),
+    db_rules.on_insert("donor_begins_unmerged", "donor", "new.merged_into is null"),
+    db_rules.on_update(
+      "merges_have_no_loop",
+      "donor",
+      """
+        new.merged_into is not distinct from old.merged_into or exists (
+          with recursive chain as (
+            select merged_into from donor where id = new.id
+            union
+            select donor.merged_into from donor join chain on donor.id = chain.merged_into)
+          select 1 from chain where chain.merged_into is null)
+        """,
+    ),
+    db_rules.on_delete("donor_is_kept", "donor", "false"),
+    // Merging a couple would put one's gifts in the other's name, with no agreement.
+    db_rules.always(
+      "spouses_are_two_people",
+      "marriage",
+      """
+        (select person_id from donor where donor.id = marriage.donor_id)
+          <> (select person_id from donor where donor.id = marriage.spouse_id)
+        """,
+    ),
+    db.step(
+      "index_approved_changes",
+      "create index on proposal using gin (change jsonb_path_ops) where status = 'approved'",
+    ),
+    // A link stands exactly if it has one more approved merge than it has approved separations.
+    db_rules.on_update(
+      "links_follow_approvals",
+      "donor",
+      """
+        new.merged_into is not distinct from old.merged_into or not exists (
+          select 1 from donor target
+          where target.id in (old.merged_into, new.merged_into)
+            and case when target.id = new.merged_into then 1 else 0 end <> (
+              select count(*) from proposal
+              where status = 'approved' and change @> jsonb_build_object(
+                'kind', 'merge', 'keep_id', target.id, 'duplicate_ids', jsonb_build_array(new.id))
+            ) - (
+              select count(*) from proposal
+              where status = 'approved' and change @> jsonb_build_object(
+                'kind', 'separation', 'from_id', target.id, 'donor_id', new.id)))
+        """,
+    ),
   ]
 }

@@ -1,9 +1,10 @@
 import keys
+import sql
 import tasks
 import server/scenarios
 import ./scene {
-  approve, created, enact, enter_donor, give, open_refunds, propose_merge, propose_separation,
-  refusal, test_keys, treasurer, with_campaign,
+  approve, created, database_refuses, enact, enter_donor, give, open_refunds, propose_merge,
+  propose_separation, refusal, test_keys, treasurer, with_campaign,
 }
 
 with scenarios
@@ -90,5 +91,48 @@ test "a gift that arrives during a merge is counted with the whole person's" {
     })
 
     expect open_refunds() == [(later, 400)]
+  })
+}
+
+test "the database refuses links that loop, or whose kept record isn't the end of the chain" {
+  with_campaign(volunteer => {
+    for name in ["A", "B", "C", "D", "E"] { _ = enter_donor(volunteer, name) }
+    for keep in [3, 2, 1] { enact(propose_merge(volunteer, keep, [keep + 1])) }
+
+    for target in [2, 3, 4] {
+      expect database_refuses(
+        "merges_have_no_loop",
+        "update donor set merged_into = {target} where id = 2",
+      )
+    }
+
+    rule = "kept_record_ends_chain"
+    expect database_refuses(rule, "update donor set kept_id = 3 where id = 4")
+    expect database_refuses(rule, "update donor set kept_id = 5 where kept_id = 1")
+    expect database_refuses(rule, "update donor set kept_id = 5, merged_into = 5 where id = 1")
+    expect database_refuses(rule, "update donor set kept_id = 4, merged_into = 4 where id = 1")
+    expect database_refuses(
+      "donor_begins_unmerged",
+      "insert into donor (id, name, merged_into, kept_id) values (6, 'F', 7, 1), (7, 'G', 6, 1)",
+    )
+    expect database_refuses("donor_is_kept", "delete from donor where id = 4")
+  })
+}
+
+test "the database lets a link change only as the treasurer has approved" {
+  with_campaign(volunteer => {
+    for name in ["A", "B", "C"] { _ = enter_donor(volunteer, name) }
+
+    rule = "links_follow_approvals"
+    link: sql.Statement = "update donor set kept_id = 1, merged_into = 1 where id = 2"
+    proposal = created(propose_merge(volunteer, 1, [2, 3]))
+    expect database_refuses(rule, link)
+
+    expect approve(proposal).status() == 200
+    expect database_refuses(rule, "update donor set kept_id = null, merged_into = null")
+    expect database_refuses(rule, "update donor set merged_into = 3 where id = 2")
+
+    enact(propose_separation(volunteer, 2, 1))
+    expect database_refuses(rule, link)
   })
 }
