@@ -3,6 +3,7 @@ import server/db
 import server/db_rules
 import server/idempotency_sql
 import server/tables
+import ./commit_checks
 
 pub type Migrations {}
 
@@ -391,5 +392,6 @@ pub Migrations is db.Schema {
                 'kind', 'separation', 'from_id', target.id, 'donor_id', new.id)))
         """,
     ),
+    commit_checks.make_writers_take_turns,
   ]
 }

@@ -67,7 +67,7 @@ pub fn database_refuses(rule: Str, statement: sql.Statement) -> Bool {
 // The same, for several statements in one transaction.
 pub fn database_refuses_together(rule: Str, statements: [sql.Statement]) -> Bool {
   with db.Pool = db.new_pool(), db.Db = test_db.of_scene() {
-    db.transaction(tx => for statement in statements { tx.execute(statement) }) catch e {
+    db.read_committed(tx => for statement in statements { tx.execute(statement) }) catch e {
       return e.detail().contains(rule)
     }
   }
