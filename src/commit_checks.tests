@@ -1,8 +1,12 @@
 import keys
+import sql
 import tasks
 import server/scenarios { set_peer }
 import server/test_db
-import ./scene { enter_donor, give, open_refunds, test_keys, with_campaign }
+import ./scene {
+  agree, created, database_refuses, database_refuses_together, enact, enter_donor, give, marry,
+  open_refunds, propose_merge, propose_move, propose_separation, test_keys, with_campaign,
+}
 
 with scenarios
 with Keys, keys.KeyChecks = test_keys()
@@ -39,5 +43,95 @@ test "the database refuses a writer whose snapshot could be out of date" {
 
       expect reason.contains("writers_take_turns")
     }
+  })
+}
+
+// The writes below are what a route would send if it forgot to recheck.
+fn approval() -> sql.Statement {
+  "update proposal set status = 'approved', decided_by = 1 where status = 'pending'"
+}
+
+fn gift_of_a_cent(donor: Int) -> List<sql.Statement> {
+  [
+    """
+      insert into gift (id, donor_id, election_id, received_on, cents, entered_by)
+      values (99, {donor}, 1, '2027-01-31', 1, 2)
+      """,
+    "insert into part (gift_id, donor_id, cents) values (99, {donor}, 1)",
+  ]
+}
+
+fn relinking(donor: Int, target: Int?) -> List<sql.Statement> {
+  [approval(), "update donor set kept_id = {target}, merged_into = {target} where id = {donor}"]
+}
+
+fn move_of_a_cent(gift: Int, to: Int) -> List<sql.Statement> {
+  [
+    approval(),
+    "update part set cents = cents - 1 where gift_id = {gift}",
+    "insert into part (gift_id, donor_id, cents) values ({gift}, {to}, 1)",
+  ]
+}
+
+const task_rule: Str = "tasks_match_excess"
+
+test "the database refuses a task that's missing, a cent off, not due or on an earlier gift" {
+  with_campaign(volunteer => {
+    ann = enter_donor(volunteer, "Ann")
+    later = give(volunteer, ann, 600, "2027-01-20")
+    earlier = give(volunteer, ann, 600, "2027-01-10")
+    within_limit = give(volunteer, enter_donor(volunteer, "Bo"), 1000, "2027-01-10")
+
+    cancel: sql.Statement = "update refund set status = 'canceled' where status = 'open'"
+    expect database_refuses(task_rule, cancel)
+
+    // Each gift has one part, so their ids are the same.
+    for (part, cents) in [(later, 199), (later, 201), (earlier, 200)] {
+      expect database_refuses_together(task_rule, [
+        cancel,
+        "insert into refund (part_id, cents) values ({part}, {cents})",
+      ])
+    }
+
+    expect database_refuses(
+      task_rule,
+      "insert into refund (part_id, cents) values ({within_limit}, 1)",
+    )
+    expect open_refunds() == [(later, 200)]
+  })
+}
+
+test "the database refuses any change to an excess that leaves its tasks as they were" {
+  with_campaign(volunteer => {
+    (ann, bo) = (enter_donor(volunteer, "Ann"), enter_donor(volunteer, "Bo"))
+    gift = give(volunteer, ann, 1200, "2027-01-10")
+    _ = give(volunteer, bo, 1000, "2027-01-10")
+    expect database_refuses_together(task_rule, gift_of_a_cent(bo))
+    expect database_refuses(task_rule, "update gift set voided_by = 1 where id = {gift}")
+    for limit in [999, 1001] {
+      expect database_refuses(task_rule, "update election set limit_cents = {limit}")
+    }
+
+    merge = propose_merge(volunteer, ann, [bo])
+    expect database_refuses_together(task_rule, relinking(bo, ann))
+    enact(merge)
+
+    separation = propose_separation(volunteer, bo, ann)
+    expect database_refuses_together(task_rule, relinking(bo, none))
+    enact(separation)
+
+    _ = created(marry(volunteer, ann, bo))
+    _ = agree(volunteer, created(propose_move(volunteer, gift, ann, bo, 1)), bo)
+    expect database_refuses_together(task_rule, move_of_a_cent(gift, bo))
+  })
+}
+
+test "the database checks the tasks of the person whom a record leaves" {
+  with_campaign(volunteer => {
+    (ann, annie) = (enter_donor(volunteer, "Ann"), enter_donor(volunteer, "Annie"))
+    for donor in [annie, ann] { _ = give(volunteer, donor, 600, "2027-01-10") }
+    enact(propose_merge(volunteer, ann, [annie]))
+    _ = created(propose_separation(volunteer, annie, ann))
+    expect database_refuses_together(task_rule, relinking(annie, none))
   })
 }

@@ -393,5 +393,6 @@ pub Migrations is db.Schema {
         """,
     ),
     commit_checks.make_writers_take_turns,
+    commit_checks.check_refund_tasks,
   ]
 }
