@@ -111,3 +111,119 @@ pub const check_refund_tasks = db.step(
       initially deferred for each row execute function check_tasks()
     """,
 )
+
+// Each line that's due has been filed or added once more than it has been removed, and any other
+// line just as often. A new report also has to have every line that it counts, so none can follow.
+pub const check_amendments = db.step(
+  "check_amendments",
+  """
+    create view due_line as
+    select report.id as report_id, entry.*, person.*
+    from (
+      select gift.id as gift_id, gift.received_on as dated, gift.election_id,
+        null::bigint as refund_id, sum(part.cents)::bigint as cents, donor.person_id
+      from gift
+      join part on part.gift_id = gift.id
+      join donor on donor.id = part.donor_id
+      where gift.voided_by is null
+      group by gift.id, donor.person_id
+      having sum(part.cents) > 0
+      union all
+      select gift.id, refund.paid_on, gift.election_id, refund.id, -refund.cents, donor.person_id
+      from gift
+      join part on part.gift_id = gift.id
+      join donor on donor.id = part.donor_id
+      join refund on refund.part_id = part.id and refund.paid_on is not null
+    ) entry
+    join report on entry.dated > coalesce(report.starts_after, '-infinity')
+      and entry.dated <= report.through
+    cross join lateral (
+      select (array_agg(name))[1] as name,
+        (array_remove(array_agg(address), null))[1] as address,
+        (array_remove(array_agg(occupation), null))[1] as occupation,
+        (array_remove(array_agg(employer), null))[1] as employer
+      from (
+        select * from donor where donor.person_id = entry.person_id
+        order by kept_id nulls first, id desc
+      ) kept_then_newest
+    ) person;
+
+    create view wrong_line as
+    select report_id, gift_id
+    from (
+      select *, -1 as weight from due_line
+      union all
+      select report_id, gift_id, dated, election_id, refund_id, cents,
+        person_id, name, address, occupation, employer, 1
+      from report_line
+      union all
+      select report_id, gift_id, dated, election_id, refund_id, cents,
+        person_id, name, address, occupation, employer, case action when 'add' then 1 else -1 end
+      from amendment
+    ) line
+    group by report_id, gift_id, dated, election_id, refund_id, cents,
+      person_id, name, address, occupation, employer
+    having sum(weight) <> 0;
+
+    do $$ begin
+      if (select count(*) from wrong_line) > 0 then raise 'a stored report is out of date'; end if;
+    end $$;
+
+    create unlogged table unchecked_gift (id bigint primary key);
+
+    create function note_gifts() returns trigger language plpgsql
+    set search_path from current set enable_seqscan = off set jit = off as $$
+    declare
+      gifts bigint[];
+    begin
+      case tg_table_name
+        when 'gift' then gifts := array[new.id];
+        when 'part', 'amendment' then gifts := array[new.gift_id];
+        when 'refund' then gifts := array(select gift_id from part where id = new.part_id);
+        when 'donor' then gifts := array(
+          select gift_id from donor join part on part.donor_id = donor.id
+          where donor.person_id = any(array(
+            select person_id from old_donors union select person_id from new_donors)));
+      end case;
+      insert into unchecked_gift select unnest(gifts) on conflict do nothing;
+      return null;
+    end $$;
+    create trigger note_gifts after update on gift for each row execute function note_gifts();
+    create trigger note_gifts after insert or update on part
+      for each row execute function note_gifts();
+    create trigger note_gifts after insert on amendment for each row execute function note_gifts();
+    create trigger note_gifts after update on refund
+      for each row when (new.status = 'paid') execute function note_gifts();
+    create trigger note_gifts after update on donor
+      referencing old table as old_donors new table as new_donors execute function note_gifts();
+
+    create function check_lines() returns trigger language plpgsql
+    set search_path from current set enable_seqscan = off set jit = off
+    set plan_cache_mode = force_generic_plan as $$
+    declare
+      wrong bigint;
+    begin
+      if tg_table_name = 'report' then
+        wrong := (select min(gift_id) from wrong_line where report_id = new.id);
+        if (new.line_count, new.net_cents)
+          <> (select count(*), coalesce(sum(cents), 0) from report_line where report_id = new.id)
+        then
+          raise check_violation using constraint = 'report_totals_its_lines',
+            message = 'the report would disagree with its lines';
+        end if;
+      else
+        wrong := (select min(gift_id) from wrong_line where gift_id = new.id);
+        delete from unchecked_gift where id = new.id;
+      end if;
+      if wrong is not null then
+        raise check_violation using constraint = 'reports_match_register',
+          message = format('a report and its amendments would be wrong about gift %s', wrong);
+      end if;
+      return null;
+    end $$;
+    create constraint trigger reports_match_register after insert on unchecked_gift
+      initially deferred for each row execute function check_lines();
+    create constraint trigger reports_match_register after insert on report
+      initially deferred for each row execute function check_lines()
+    """,
+)

@@ -3,9 +3,11 @@ import sql
 import tasks
 import server/scenarios { set_peer }
 import server/test_db
+import ./reports { line_columns }
 import ./scene {
-  agree, created, database_refuses, database_refuses_together, enact, enter_donor, give, marry,
-  open_refunds, propose_merge, propose_move, propose_separation, test_keys, with_campaign,
+  agree, created, database_refuses, database_refuses_together, enact, enter_donor, file_through,
+  give, marry, open_refunds, propose_merge, propose_move, propose_separation, test_keys,
+  with_campaign,
 }
 
 with scenarios
@@ -133,5 +135,92 @@ test "the database checks the tasks of the person whom a record leaves" {
     enact(propose_merge(volunteer, ann, [annie]))
     _ = created(propose_separation(volunteer, annie, ann))
     expect database_refuses_together(task_rule, relinking(annie, none))
+  })
+}
+
+const report_rule: Str = "reports_match_register"
+
+test "the database refuses any change to a filed period that has no amendment" {
+  with_campaign(volunteer => {
+    (ann, bo) = (enter_donor(volunteer, "Ann"), enter_donor(volunteer, "Bo"))
+    gift = give(volunteer, ann, 100, "2027-01-10")
+    _ = give(volunteer, enter_donor(volunteer, "Cy"), 1300, "2027-01-10")
+    _ = created(file_through("2027-01-31"))
+
+    expect database_refuses("gift_is_only_voided", "update gift set received_on = '2027-02-01'")
+    expect database_refuses_together(report_rule, gift_of_a_cent(bo))
+    expect database_refuses(report_rule, "update gift set voided_by = 1 where id = {gift}")
+    expect database_refuses(report_rule, "update donor set name = 'Anne' where id = {ann}")
+    expect database_refuses_together(report_rule, [
+      "update refund set status = 'paid', paid_on = '2027-01-31', paid_by = 1",
+      "update part set refunded_cents = 300 where cents = 1300",
+    ])
+
+    merge = propose_merge(volunteer, bo, [ann])
+    expect database_refuses_together(report_rule, relinking(ann, bo))
+    enact(merge)
+
+    separation = propose_separation(volunteer, ann, bo)
+    expect database_refuses_together(report_rule, relinking(ann, none))
+    enact(separation)
+
+    _ = created(marry(volunteer, ann, bo))
+    _ = agree(volunteer, created(propose_move(volunteer, gift, ann, bo, 1)), bo)
+    expect database_refuses_together(report_rule, move_of_a_cent(gift, bo))
+  })
+}
+
+test "the database checks the details that a line takes from a record with no gifts" {
+  with_campaign(volunteer => {
+    (ann, annie) = (enter_donor(volunteer, "Ann"), enter_donor(volunteer, "Annie"))
+    _ = give(volunteer, ann, 100, "2027-01-10")
+    enact(propose_merge(volunteer, ann, [annie]))
+    _ = created(file_through("2027-01-31"))
+    expect database_refuses(report_rule, "update donor set address = '1 Elm St' where id = {annie}")
+    expect database_refuses(report_rule, "update donor set occupation = 'Cook' where id = {annie}")
+    expect database_refuses(report_rule, "update donor set employer = 'Acme' where id = {annie}")
+
+    expect volunteer.patch("/donors/{annie}", `{"employer":"Acme"}`).status() == 200
+    _ = created(propose_separation(volunteer, annie, ann))
+    expect database_refuses_together(report_rule, relinking(annie, none))
+  })
+}
+
+test "the database refuses an amendment entry that's doubled, or in the wrong report" {
+  with_campaign(volunteer => {
+    ann = enter_donor(volunteer, "Ann")
+    _ = give(volunteer, ann, 100, "2027-01-31")
+    filed = ["2027-01-31", "2027-02-28"].map(day => created(file_through(day)))
+    _ = volunteer.patch("/donors/{ann}", `{"name":"Anne"}`)
+    for report in filed {
+      for action in ["remove", "add"] {
+        expect database_refuses(report_rule, """
+          insert into amendment (report_id, action, cause, {line_columns})
+          select {report}, action, cause, {line_columns} from amendment where action = {action}
+          """)
+      }
+    }
+  })
+}
+
+fn report_with_no_lines(after: Str, through: Str, line_count: Int = 0) -> sql.Statement {
+  """
+    insert into report (starts_after, through, line_count, net_cents, filed_by)
+    values ({after}::date, {through}::date, {line_count}, 0, 1)
+    """
+}
+
+test "the database refuses a report that leaves out a gift, a day or a line that it counts" {
+  with_campaign(volunteer => {
+    _ = give(volunteer, enter_donor(volunteer, "Ann"), 100, "2027-01-20")
+    _ = created(file_through("2027-01-10"))
+    expect database_refuses(report_rule, report_with_no_lines("2027-01-10", "2027-01-20"))
+    expect database_refuses(
+      "report_totals_its_lines",
+      report_with_no_lines("2027-01-10", "2027-01-19", line_count: 1),
+    )
+    for after in ["2027-01-09", "2027-01-11"] {
+      expect database_refuses("report_follows_the_last", report_with_no_lines(after, "2027-01-19"))
+    }
   })
 }

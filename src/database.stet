@@ -394,5 +394,14 @@ pub Migrations is db.Schema {
     ),
     commit_checks.make_writers_take_turns,
     commit_checks.check_refund_tasks,
+    commit_checks.check_amendments,
+    // So no day is in two reports, and none is skipped.
+    db_rules.on_insert(
+      "report_follows_the_last",
+      "report",
+      """
+        new.starts_after is not distinct from (select max(through) from report where id <> new.id)
+        """,
+    ),
   ]
 }
