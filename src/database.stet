@@ -252,21 +252,16 @@ pub Migrations is db.Schema {
     // A second refund of one excess would take the person below the limit.
     db_rules.on_update(
       "only_excess_is_paid",
-      "refund",
+      "part",
       """
-        new.status <> 'paid' or (
-          select election.limit_cents <= (
-            select sum(part.cents - part.refunded_cents)
-            from donor
-            join part on part.donor_id = donor.id
-            join gift on gift.id = part.gift_id
-            where donor.person_id = payee.person_id and gift.election_id = election.id
-              and gift.voided_by is null)
-          from part paid_part
-          join donor payee on payee.id = paid_part.donor_id
-          join gift paid_gift on paid_gift.id = paid_part.gift_id
-          join election on election.id = paid_gift.election_id
-          where paid_part.id = new.part_id)
+        new.refunded_cents = old.refunded_cents or (
+          select sum(part.cents - part.refunded_cents) >= min(election.limit_cents)
+          from donor
+          join part on part.donor_id = donor.id
+          join gift on gift.id = part.gift_id and gift.voided_by is null
+          join election on election.id = gift.election_id
+          where donor.person_id = (select person_id from donor where id = new.donor_id)
+            and election.id = (select election_id from gift where id = new.gift_id))
         """,
     ),
     // A refund names only its part. These keep it about the same donor and the same gift.
