@@ -1,14 +1,40 @@
-// A plain register for one election, written from the spec. It uses none of the server's code.
-// Donors and gifts are numbered from 1, as the server numbers them, and days are in January.
+// A plain register, written from the spec. It uses none of the server's code. Everything is
+// numbered from 1, as the server numbers it, and days are in January.
+import format
+import json { Json }
 
-pub const donor_count = 4
+pub const donor_count = 5
+pub const election_count = 2
 
-pub data Share { gift: Int, day: Int, donor: Int, cents: Int }
-pub data Repayment { gift: Int, day: Int, donor: Int, cents: Int }
+pub fn january(day: Int) -> Text { "2027-01-{day.zero_pad(2)}" }
 
-// Donors 1 and 2 are married.
+pub data Share { gift: Int, election: Int, day: Int, donor: Int, cents: Int }
+pub data Repayment { id: Int, gift: Int, election: Int, day: Int, donor: Int, cents: Int }
+
+pub data Details is Json {
+  name: Text,
+  address: Text? = none,
+  occupation: Text? = none,
+  employer: Text? = none,
+}
+
+pub data Line is Json {
+  dated: Text,
+  election_id: Int,
+  gift_id: Int,
+  refund_id: Int?,
+  cents: Int,
+  person_id: Int,
+  details: format.Flat<Details>,
+}
+
+pub fn in_report_order(lines: [Line]) -> List<Line> {
+  lines.sorted_by(line => (line.dated[..], line.gift_id, line.refund_id else 0, line.person_id))
+}
+
 pub data Model {
-  limit: Int = 1000,
+  limits: Map<Int, Int> = Map(),
+  records: Map<Int, Details> = Map(),
   merged_into: Map<Int, Int> = Map(),
   shares: List<Share> = [],
   repayments: List<Repayment> = [],
@@ -16,6 +42,19 @@ pub data Model {
 
 pub fn Model.person(self, donor: Int) -> Int { @person(@merged_into.get(donor) else return donor) }
 
+pub fn Model.details(self, person: Int) -> Details {
+  var details = copy @records[person]
+  for donor in reverse 1..=donor_count {
+    if @person(donor) != person { continue }
+    details.address = details.address else @records[donor].address
+    details.occupation = details.occupation else @records[donor].occupation
+    details.employer = details.employer else @records[donor].employer
+  }
+
+  details
+}
+
+// Donors 1 and 2 are married.
 pub fn Model.are_married(self, one: Int, other: Int) -> Bool {
   [@person(one), @person(other)].sorted() == [@person(1), @person(2)].sorted()
 }
@@ -25,43 +64,53 @@ pub fn Model.held(self, share: Share) -> Int {
   share.cents - repaid.sum(paid => paid.cents)
 }
 
-fn Model.shares_of(self, person: Int) -> List<Share> {
-  @shares.filter(share => @person(share.donor) == person)
+pub fn Model.shares_of(self, person: Int) -> List<Share> {
+  @shares
+    .filter(share => @person(share.donor) == person and share.cents > 0)
+    .sorted_by(share => (share.day, share.gift))
 }
 
 // This is negative if they may give more.
-pub fn Model.over_limit(self, person: Int) -> Int {
-  @shares_of(person).sum(share => @held(share)) - @limit
+pub fn Model.over_limit(self, person: Int, election: Int) -> Int {
+  counted = @shares_of(person).filter(share => share.election == election)
+  counted.sum(share => @held(share)) - @limits[election]
 }
 
 // Takes each person's excess from their latest gift, then from the one before, and so on.
 pub fn Model.owed(self) -> List<Share> {
   var owed = List<Share>()
   for person in 1..=donor_count {
-    var left = @over_limit(person)
-    for share in @shares_of(person).sorted_by(share => (share.day, share.gift)).reversed() {
-      cents = min(left, @held(share))
-      if cents <= 0 { continue }
-      owed.push(Share { ..share, cents })
-      left -= cents
+    for election in 1..=election_count {
+      var left = @over_limit(person, election)
+      for share in @shares_of(person).reversed() {
+        cents = min(left, @held(share))
+        if share.election != election or cents <= 0 { continue }
+        owed.push(Share { ..share, cents })
+        left -= cents
+      }
     }
   }
 
   owed
 }
 
-// Returns the gift, the person and the cents of each line that a report on those days should have.
-pub fn Model.lines(self, after: Int, through: Int) -> List<(Int, Int, Int)> {
-  var given = Map<(Int, Int), Int>()
-  for share in @shares.filter(share => after < share.day <= through and share.cents > 0) {
-    given.get_or_insert((share.gift, @person(share.donor)), 0) += share.cents
+// Returns the lines that a report on those days should have.
+pub fn Model.lines(self, after: Int, through: Int) -> List<Line> {
+  var totals = Map<(Int, Int, Int, Int?, Int), Int>()
+  for Share { gift, election, day, donor, cents } in @shares {
+    totals.get_or_insert((day, election, gift, none, @person(donor)), 0) += cents
   }
 
-  var lines = List<(Int, Int, Int)>()
-  for (gift, person), cents in given { lines.push((gift, person, cents)) }
-  for paid in @repayments.filter(paid => after < paid.day <= through) {
-    lines.push((paid.gift, @person(paid.donor), -paid.cents))
+  for Repayment { id, gift, election, day, donor, cents } in @repayments {
+    totals[(day, election, gift, id, @person(donor))] = -cents
   }
 
-  lines.sorted()
+  var lines = List<Line>()
+  for (day, election_id, gift_id, refund_id, person_id), cents in totals {
+    if not after < day <= through or cents == 0 { continue }
+    (dated, details) = (january(day), format.Flat(@details(person_id)))
+    lines.push(Line { dated, election_id, gift_id, refund_id, cents, person_id, details })
+  }
+
+  in_report_order(lines)
 }

@@ -1,10 +1,13 @@
 // Takes random steps on both the server and the plain model, and compares them after each.
+import json
 import keys
 import random
 import server/scenarios { Reply, TestClient }
-import ./model { Model, Repayment, Share, donor_count }
+import ./model {
+  Details, Line, Model, Repayment, Share, donor_count, election_count, in_report_order, january,
+}
 import ./scene {
-  created, enact, enter_donor, file_through, give, marry, open_refunds, paths_in, pay,
+  add_election, created, enact, enter_donor, file_through, give, marry, open_refunds, paths_in, pay,
   propose_merge, propose_move, propose_separation, reattribute, set_limit, test_keys, treasurer,
   with_campaign,
 }
@@ -13,8 +16,6 @@ with scenarios
 with Keys, keys.KeyChecks = test_keys()
 
 const last_day = 8  // So few that gifts often share a day, or fall on a report's last.
-
-fn january(day: Int) -> Text { "2027-01-{day.zero_pad(2)}" }
 
 data Filed { id: Int, after: Int, through: Int, body: Text }
 
@@ -27,31 +28,47 @@ type Run {
 
 fn Run.between(edit self, low: Int, high: Int) -> Int { low + @rng.below(high - low + 1) }
 
+fn Run.any_donor(edit self) -> Int { @between(1, donor_count) }
+fn Run.any_election(edit self) -> Int { @between(1, election_count) }
+
 fn Run.give_gift(edit self) {
-  donor = @between(1, donor_count)
-  day = @between(1, last_day)
-  cents = @between(1, 900)
-  @model.shares.push(Share {
-    gift: give(@volunteer, donor, cents, january(day)),
-    day,
-    donor,
-    cents,
-  })
+  (donor, election) = (@any_donor(), @any_election())
+  (day, cents) = (@between(1, last_day), @between(1, 900))
+  gift = give(@volunteer, donor, cents, january(day), election)
+  @model.shares.push(Share { gift, election, day, donor, cents })
 }
 
-fn Run.merge_two(edit self) {
-  keep = @between(1, donor_count)
-  other = @between(1, donor_count)
-  if keep == other { return }
+fn Run.any_detail(edit self) -> Text? {
+  if @between(0, 1) == 0 { none } else { "Detail {@between(1, 99)}" }
+}
 
-  proposed = propose_merge(@volunteer, keep, [other])
-  if [keep, other].any(donor => @model.merged_into.has(donor)) or @model.are_married(keep, other) {
+fn Run.correct_details(edit self) {
+  donor = @any_donor()
+  name = "Name {@between(1, 99)}"
+  (address, occupation, employer) = (@any_detail(), @any_detail(), @any_detail())
+  body = json.object().put("name", name).put("address", address).put("occupation", occupation)
+  expect @volunteer.patch("/donors/{donor}", body.put("employer", employer).finish()).status()
+    == 200
+  @model.records[donor] = Details { name, address, occupation, employer }
+}
+
+fn Run.merge_some(edit self) {
+  var others = List.filled_by(donor_count, i => i + 1)
+  @rng.shuffle(edit others)
+  keep = others.remove(0)
+  others.truncate(@between(1, 3))
+
+  proposed = propose_merge(@volunteer, keep, others)
+  everyone = others + [keep]
+  if everyone.any(
+    one => @model.merged_into.has(one) or everyone.any(other => @model.are_married(one, other))
+  ) {
     expect proposed.status() == 409
     return
   }
 
   enact(proposed)
-  @model.merged_into[other] = keep
+  for other in others { @model.merged_into[other] = keep }
 }
 
 fn Run.separate_one(edit self) {
@@ -89,8 +106,11 @@ fn Run.pay_oldest_task(edit self) {
   owed = all_owed.first_where(owed => (owed.gift, @model.person(owed.donor), owed.cents) == task)
     else panic("the tasks matched after the last step")
   day = @between(owed.day, last_day)
-  expect pay(open.int_at("items.0.id"), january(day)).status() == 200
-  @model.repayments.push(Repayment { gift: owed.gift, day, donor: owed.donor, cents: owed.cents })
+  id = open.int_at("items.0.id")
+  expect pay(id, january(day)).status() == 200
+
+  Share { gift, election, donor, cents, .. } = owed
+  @model.repayments.push(Repayment { id, gift, election, day, donor, cents })
 }
 
 fn Run.void_gift(edit self) {
@@ -103,8 +123,9 @@ fn Run.void_gift(edit self) {
 }
 
 fn Run.change_limit(edit self) {
-  @model.limit = @between(0, 2000)
-  set_limit(@model.limit)
+  (election, limit) = (@any_election(), @between(0, 2000))
+  set_limit(limit, election)
+  @model.limits[election] = limit
 }
 
 fn Run.file_report(edit self) {
@@ -116,19 +137,15 @@ fn Run.file_report(edit self) {
   @filed.push(Filed { id, after, through, body: treasurer().get("/reports/{id}/lines").body })
 }
 
-fn line_at(page: Reply, at: Str) -> (Int, Int, Int) {
-  (
-    page.int_at("{at}.line.gift_id"),
-    page.int_at("{at}.line.person_id"),
-    page.int_at("{at}.line.cents"),
-  )
-}
+fn line_at(page: Reply, at: Str) -> Line { json.decode<Line>(page.json_at("{at}.line")) }
 
-fn amended_lines(report: Filed) -> List<(Int, Int, Int)> {
+fn amended_lines(report: Filed) -> List<Line> {
   as_filed = treasurer().get("/reports/{report.id}/lines")
   expect as_filed.body == report.body
 
   var lines = paths_in(as_filed, "items").map(at => line_at(as_filed, at))
+  expect lines == in_report_order(lines)
+
   entries = treasurer().get("/reports/{report.id}/amendments")
   for at in paths_in(entries, "items") {
     line = line_at(entries, at)
@@ -139,7 +156,7 @@ fn amended_lines(report: Filed) -> List<(Int, Int, Int)> {
     }
   }
 
-  lines.sorted()
+  in_report_order(lines)
 }
 
 fn Run.compare(edit self) {
@@ -148,30 +165,41 @@ fn Run.compare(edit self) {
     expect amended_lines(report) == @model.lines(report.after, report.through)
   }
 
-  donor = @between(1, donor_count)
-  over = @model.over_limit(@model.person(donor))
-  view = @volunteer.get("/donors/{donor}")
-  expect view.int_at("allowances.0.remaining_cents") == max(-over, 0)
-  expect view.int_at("allowances.0.excess_cents") == max(over, 0)
+  @compare_view(@any_donor())
 }
 
-test "refund tasks, allowances and amended reports agree with the plain model" {
+fn Run.compare_view(self, donor: Int) {
+  (view, person) = (@volunteer.get("/donors/{donor}"), @model.person(donor))
+  expect json.decode<Details>(view.body) == @model.details(person)
+  for election in 1..=election_count {
+    (at, over) = ("allowances.{election - 1}", @model.over_limit(person, election))
+    expect view.int_at("{at}.remaining_cents") == max(-over, 0)
+    expect view.int_at("{at}.excess_cents") == max(over, 0)
+  }
+}
+
+test "refund tasks, donors' views and amended reports agree with the plain model" {
   set_time_limit(5m)
   seed = each(1..=6)
   with_campaign(volunteer => {
-    for donor in 1..=donor_count { _ = enter_donor(volunteer, "Donor {donor}") }
-    _ = created(marry(volunteer, 1, 2))
-
     var run = Run { volunteer, rng: random.new(seed) }
-    for _ in 0..80 {
-      match run.between(1, 20) {
-        1..=5 => run.give_gift()
-        6..=8 => run.merge_two()
-        9..=10 => run.separate_one()
-        11..=15 => run.move_part()
-        16..=17 => run.pay_oldest_task()
-        18 => run.void_gift()
-        19 => run.change_limit()
+    run.model.limits = Map.of_pairs([(1, 1000), (add_election("General", 600), 600)])
+    for donor in 1..=donor_count {
+      name = "Donor {donor}"
+      run.model.records[enter_donor(volunteer, name)] = Details { name }
+    }
+
+    _ = created(marry(volunteer, 1, 2))
+    for _ in 0..100 {
+      match run.between(1, 24) {
+        1..=6 => run.give_gift()
+        7..=9 => run.merge_some()
+        10..=11 => run.separate_one()
+        12..=16 => run.move_part()
+        17..=18 => run.pay_oldest_task()
+        19 => run.void_gift()
+        20 => run.change_limit()
+        21..=23 => run.correct_details()
         else => run.file_report()
       }
 
