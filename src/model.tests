@@ -32,10 +32,17 @@ pub fn in_report_order(lines: [Line]) -> List<Line> {
   lines.sorted_by(line => (line.dated[..], line.gift_id, line.refund_id else 0, line.person_id))
 }
 
+pub type Change =
+  | merge(keep: Int, duplicates: List<Int>)
+  | separation(donor: Int, from: Int)
+  | move(gift: Int, from: Int, to: Int, cents: Int)
+
+// A void gift has no shares.
 pub data Model {
   limits: Map<Int, Int> = Map(),
   records: Map<Int, Details> = Map(),
   merged_into: Map<Int, Int> = Map(),
+  marriages: Map<Int, (Int, Int)> = Map(),
   shares: List<Share> = [],
   repayments: List<Repayment> = [],
 }
@@ -54,14 +61,63 @@ pub fn Model.details(self, person: Int) -> Details {
   details
 }
 
-// Donors 1 and 2 are married.
+// Returns each of the person's marriages, with the spouse.
+pub fn Model.spouses(self, person: Int) -> List<(Int, Int)> {
+  var spouses = List<(Int, Int)>()
+  for id, (one, other) in @marriages {
+    if @person(one) == person { spouses.push((id, @person(other))) }
+    if @person(other) == person { spouses.push((id, @person(one))) }
+  }
+
+  spouses.sorted()
+}
+
 pub fn Model.are_married(self, one: Int, other: Int) -> Bool {
-  [@person(one), @person(other)].sorted() == [@person(1), @person(2)].sorted()
+  @spouses(@person(one)).any(((_, spouse)) => spouse == @person(other))
 }
 
 pub fn Model.held(self, share: Share) -> Int {
   repaid = @repayments.filter(paid => paid.gift == share.gift and paid.donor == share.donor)
   share.cents - repaid.sum(paid => paid.cents)
+}
+
+fn Model.find_share(self, gift: Int, donor: Int) -> Int? {
+  @shares.find_where(share => share.gift == gift and share.donor == donor)
+}
+
+// Returns the code of whatever stands in the change's way today, apart from a missing agreement.
+pub fn Model.conflict(self, change: Change) -> Literal? {
+  match change {
+    :merge(keep, duplicates) => {
+      everyone = duplicates + [keep]
+      if everyone.any(donor => @merged_into.has(donor)) { return "already_merged" }
+      if everyone.any(one => everyone.any(other => @are_married(one, other))) { return "married" }
+    }
+    :separation(donor, from) => if @merged_into.get(donor) != from { return "not_merged" }
+    :move(gift, from, to, cents) => {
+      if not @shares.any(share => share.gift == gift) { return "void" }
+      if not @are_married(from, to) { return "not_married" }
+      giver = @find_share(gift, from) else return "more_than_held"
+      if cents > @held(@shares[giver]) { return "more_than_held" }
+    }
+  }
+
+  none
+}
+
+pub fn Model.apply(edit self, change: Change) {
+  match change {
+    :merge(keep, duplicates) => for donor in duplicates { @merged_into[donor] = keep }
+    :separation(donor, _) => _ = @merged_into.swap_remove(donor)
+    :move(gift, from, to, cents) => {
+      giver = @find_share(gift, from) else panic("the change has no conflict")
+      @shares[giver].cents -= cents
+      match @find_share(gift, to) {
+        some(taker) => @shares[taker].cents += cents
+        none => @shares.push(Share { ..@shares[giver], donor: to, cents })
+      }
+    }
+  }
 }
 
 pub fn Model.shares_of(self, person: Int) -> List<Share> {

@@ -4,12 +4,13 @@ import keys
 import random
 import server/scenarios { Reply, TestClient }
 import ./model {
-  Details, Line, Model, Repayment, Share, donor_count, election_count, in_report_order, january,
+  Change, Details, Line, Model, Repayment, Share, donor_count, election_count, in_report_order,
+  january,
 }
 import ./scene {
-  add_election, created, enact, enter_donor, file_through, give, marry, open_refunds, paths_in, pay,
-  propose_merge, propose_move, propose_separation, reattribute, set_limit, test_keys, treasurer,
-  with_campaign,
+  add_election, agree, approve, created, enter_donor, file_through, give, marry, open_refunds,
+  paths_in, pay, propose_merge, propose_move, propose_separation, refusal, set_limit, test_keys,
+  treasurer, with_campaign,
 }
 
 with scenarios
@@ -18,12 +19,14 @@ with Keys, keys.KeyChecks = test_keys()
 const last_day = 8  // So few that gifts often share a day, or fall on a report's last.
 
 data Filed { id: Int, after: Int, through: Int, body: Text }
+data Waiting { id: Int, change: Change, needs_agreement: Bool }
 
 type Run {
   volunteer: TestClient,
   rng: random.Rng,
   model: Model = Model {},
   filed: List<Filed> = [],
+  waiting: List<Waiting> = [],
 }
 
 fn Run.between(edit self, low: Int, high: Int) -> Int { low + @rng.below(high - low + 1) }
@@ -52,48 +55,99 @@ fn Run.correct_details(edit self) {
   @model.records[donor] = Details { name, address, occupation, employer }
 }
 
-fn Run.merge_some(edit self) {
-  var others = List.filled_by(donor_count, i => i + 1)
-  @rng.shuffle(edit others)
-  keep = others.remove(0)
-  others.truncate(@between(1, 3))
-
-  proposed = propose_merge(@volunteer, keep, others)
-  everyone = others + [keep]
-  if everyone.any(
-    one => @model.merged_into.has(one) or everyone.any(other => @model.are_married(one, other))
-  ) {
-    expect proposed.status() == 409
-    return
+fn Run.marry_two(edit self) {
+  (one, other) = (@any_donor(), @any_donor())
+  reply = marry(@volunteer, one, other)
+  if @model.person(one) == @model.person(other) {
+    expect refusal(reply) == "409 same_person"
+  } else if @model.are_married(one, other) {
+    expect refusal(reply) == "409 married"
+  } else {
+    @model.marriages[created(reply)] = (one, other)
   }
+}
 
-  enact(proposed)
-  for other in others { @model.merged_into[other] = keep }
+fn Run.remove_marriage(edit self) {
+  id = @rng.choice(@model.marriages.keys()) else return
+  expect treasurer().delete("/marriages/{id}").status() == 204
+  _ = @model.marriages.swap_remove(id)
+}
+
+fn Run.merge_some(edit self) {
+  var donors = List.filled_by(donor_count, i => i + 1)
+  @rng.shuffle(edit donors)
+  duplicates = @between(1, 3)
+  @propose(:merge(donors[0], donors[1..=duplicates]))
 }
 
 fn Run.separate_one(edit self) {
-  donor = @between(1, donor_count)
-  from = @model.merged_into.swap_remove(donor) else return
-  enact(propose_separation(@volunteer, donor, from))
+  (donor, other) = (@any_donor(), @any_donor())
+  @propose(:separation(donor, @model.merged_into.get(donor) else other))
 }
 
 fn Run.move_part(edit self) {
-  if @model.shares.is_empty() { return }
-  at = @between(0, @model.shares.size - 1)
-  share = @model.shares[at]
-  to = @between(1, donor_count)
-  cents = @between(1, 300)
-  if not @model.are_married(share.donor, to) or cents > @model.held(share) {
-    expect propose_move(@volunteer, share.gift, share.donor, to, cents).status() == 409
+  share = copy @rng.choice(@model.shares) else return
+  (to, held) = (@any_donor(), @model.held(share))
+  cents = match @between(1, 6) {
+    1 => held + 1
+    2..=3 if held > 0 => held
+    else => @between(1, 300)
+  }
+
+  @propose(:move(share.gift, share.donor, to, cents))
+}
+
+// Half of the proposals are approved at once, and the rest wait while the register changes.
+fn Run.propose(edit self, take change: Change) {
+  reply = match change {
+    :merge(keep, duplicates) => propose_merge(@volunteer, keep, duplicates)
+    :separation(donor, from) => propose_separation(@volunteer, donor, from)
+    :move(gift, from, to, cents) => propose_move(@volunteer, gift, from, to, cents)
+  }
+
+  if @model.conflict(change) is some(code) {
+    expect refusal(reply) == "409 {code}"
     return
   }
 
-  reattribute(@volunteer, share.gift, share.donor, to, cents)
-  @model.shares[at].cents -= cents
-  match @model.shares.find_where(other => other.gift == share.gift and other.donor == to) {
-    some(taker) => @model.shares[taker].cents += cents
-    none => @model.shares.push(Share { ..share, donor: to, cents })
+  @waiting.push(Waiting { id: created(reply), needs_agreement: change is :move(..), change })
+  if @between(0, 1) == 0 {
+    @agree_to(@waiting.size - 1)
+    @try_approving(@waiting.size - 1)
   }
+}
+
+fn Run.agree_to(edit self, at: Int) {
+  edit proposal = @waiting[at]
+  if proposal.needs_agreement and proposal.change is :move(_, _, to, _) {
+    expect agree(@volunteer, proposal.id, to).status() == 200
+    proposal.needs_agreement = false
+  }
+}
+
+// A proposal that's refused goes on waiting, and may fit again later.
+fn Run.try_approving(edit self, at: Int) {
+  reply = approve(@waiting[at].id)
+  if @model.conflict(@waiting[at].change) is some(code) {
+    expect refusal(reply) == "409 {code}"
+  } else if @waiting[at].needs_agreement {
+    expect refusal(reply) == "409 needs_agreement"
+  } else {
+    expect reply.status() == 200
+    @model.apply(@waiting.remove(at).change)
+  }
+}
+
+fn Run.take_up_proposal(edit self) {
+  if @waiting.is_empty() { return }
+  at = @between(0, @waiting.size - 1)
+  if @between(1, 5) == 1 {
+    expect treasurer().post("/proposals/{@waiting.remove(at).id}/reject", "").status() == 200
+    return
+  }
+
+  if @between(1, 3) > 1 { @agree_to(at) }
+  @try_approving(at)
 }
 
 fn Run.pay_oldest_task(edit self) {
@@ -180,7 +234,7 @@ fn Run.compare_view(self, donor: Int) {
 
 test "refund tasks, donors' views and amended reports agree with the plain model" {
   set_time_limit(5m)
-  seed = each(1..=6)
+  seed = each(1..=8)
   with_campaign(volunteer => {
     var run = Run { volunteer, rng: random.new(seed) }
     run.model.limits = Map.of_pairs([(1, 1000), (add_election("General", 600), 600)])
@@ -189,17 +243,20 @@ test "refund tasks, donors' views and amended reports agree with the plain model
       run.model.records[enter_donor(volunteer, name)] = Details { name }
     }
 
-    _ = created(marry(volunteer, 1, 2))
-    for _ in 0..100 {
-      match run.between(1, 24) {
+    run.model.marriages[created(marry(volunteer, 1, 2))] = (1, 2)
+    for _ in 0..200 {
+      match run.between(1, 36) {
         1..=6 => run.give_gift()
-        7..=9 => run.merge_some()
-        10..=11 => run.separate_one()
-        12..=16 => run.move_part()
-        17..=18 => run.pay_oldest_task()
-        19 => run.void_gift()
-        20 => run.change_limit()
-        21..=23 => run.correct_details()
+        7..=10 => run.merge_some()
+        11..=13 => run.separate_one()
+        14..=21 => run.move_part()
+        22..=25 => run.take_up_proposal()
+        26..=27 => run.pay_oldest_task()
+        28 => run.void_gift()
+        29 => run.change_limit()
+        30..=32 => run.correct_details()
+        33..=34 => run.marry_two()
+        35 => run.remove_marriage()
         else => run.file_report()
       }
 
