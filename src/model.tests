@@ -10,6 +10,10 @@ pub fn january(day: Int) -> Text { "2027-01-{day.zero_pad(2)}" }
 
 pub data Share { gift: Int, election: Int, day: Int, donor: Int, cents: Int }
 pub data Repayment { id: Int, gift: Int, election: Int, day: Int, donor: Int, cents: Int }
+pub data Pledge { id: Int, donor: Int, election: Int, cents: Int, is_canceled: Bool = false }
+
+// A gift that names a pledge, as it was entered.
+pub data Installment { pledge: Int, gift: Int, donor: Int, cents: Int }
 
 pub data Details is Json {
   name: Text,
@@ -37,7 +41,6 @@ pub type Change =
   | separation(donor: Int, from: Int)
   | move(gift: Int, from: Int, to: Int, cents: Int)
 
-// A void gift has no shares.
 pub data Model {
   limits: Map<Int, Int> = Map(),
   records: Map<Int, Details> = Map(),
@@ -45,6 +48,8 @@ pub data Model {
   marriages: Map<Int, (Int, Int)> = Map(),
   shares: List<Share> = [],
   repayments: List<Repayment> = [],
+  pledges: List<Pledge> = [],
+  installments: List<Installment> = [],
 }
 
 pub fn Model.person(self, donor: Int) -> Int { @person(@merged_into.get(donor) else return donor) }
@@ -81,6 +86,8 @@ pub fn Model.held(self, share: Share) -> Int {
   share.cents - repaid.sum(paid => paid.cents)
 }
 
+fn Model.is_void(self, gift: Int) -> Bool { not @shares.any(share => share.gift == gift) }
+
 fn Model.find_share(self, gift: Int, donor: Int) -> Int? {
   @shares.find_where(share => share.gift == gift and share.donor == donor)
 }
@@ -95,7 +102,7 @@ pub fn Model.conflict(self, change: Change) -> Literal? {
     }
     :separation(donor, from) => if @merged_into.get(donor) != from { return "not_merged" }
     :move(gift, from, to, cents) => {
-      if not @shares.any(share => share.gift == gift) { return "void" }
+      if @is_void(gift) { return "void" }
       if not @are_married(from, to) { return "not_married" }
       giver = @find_share(gift, from) else return "more_than_held"
       if cents > @held(@shares[giver]) { return "more_than_held" }
@@ -148,6 +155,14 @@ pub fn Model.owed(self) -> List<Share> {
   }
 
   owed
+}
+
+pub fn Model.outstanding(self, pledge: Pledge) -> Int {
+  if pledge.is_canceled { return 0 }
+  counted = @installments
+    .filter(paid => paid.pledge == pledge.id and not @is_void(paid.gift))
+    .filter(paid => @person(paid.donor) == @person(pledge.donor))
+  max(pledge.cents - counted.sum(paid => paid.cents), 0)
 }
 
 // Returns the lines that a report on those days should have.

@@ -2,15 +2,14 @@ import keys
 import server/scenarios { Reply, TestClient }
 import ./scene {
   add_election, created, enact, enter_donor, open_refunds, promise, propose_merge,
-  propose_separation, refusal, test_keys, treasurer, with_campaign,
+  propose_separation, refusal, send_gift, test_keys, treasurer, with_campaign,
 }
 
 with scenarios
 with Keys, keys.KeyChecks = test_keys()
 
 fn give_toward(by: TestClient, pledge: Int, donor: Int, cents: Int, election: Int = 1) -> Reply {
-  body = json.object().put("donor_id", donor).put("election_id", election).put("cents", cents)
-  by.post("/gifts", body.put("received_on", "2027-01-10").put("pledge_id", pledge).finish())
+  send_gift(by, donor, cents, "2027-01-10", election, pledge)
 }
 
 fn outstanding(pledge: Int) -> Int {

@@ -4,13 +4,13 @@ import keys
 import random
 import server/scenarios { Reply, TestClient }
 import ./model {
-  Change, Details, Line, Model, Repayment, Share, donor_count, election_count, in_report_order,
-  january,
+  Change, Details, Installment, Line, Model, Pledge, Repayment, Share, donor_count, election_count,
+  in_report_order, january,
 }
 import ./scene {
-  add_election, agree, approve, created, enter_donor, file_through, give, marry, open_refunds,
-  paths_in, pay, propose_merge, propose_move, propose_separation, refusal, set_limit, test_keys,
-  treasurer, with_campaign,
+  add_election, agree, approve, created, enter_donor, file_through, marry, open_refunds, paths_in,
+  pay, promise, propose_merge, propose_move, propose_separation, refusal, send_gift, set_limit,
+  test_keys, treasurer, with_campaign,
 }
 
 with scenarios
@@ -34,11 +34,44 @@ fn Run.between(edit self, low: Int, high: Int) -> Int { low + @rng.below(high - 
 fn Run.any_donor(edit self) -> Int { @between(1, donor_count) }
 fn Run.any_election(edit self) -> Int { @between(1, election_count) }
 
-fn Run.give_gift(edit self) {
-  (donor, election) = (@any_donor(), @any_election())
+fn Run.give_gift(edit self, donor: Int, election: Int, toward: Pledge?) {
   (day, cents) = (@between(1, last_day), @between(1, 900))
-  gift = give(@volunteer, donor, cents, january(day), election)
-  @model.shares.push(Share { gift, election, day, donor, cents })
+  reply = send_gift(@volunteer, donor, cents, january(day), election, toward?.id)
+  if toward is some(pledge) {
+    if @model.person(pledge.donor) != @model.person(donor) or pledge.election != election {
+      expect refusal(reply) == "409 wrong_pledge"
+      return
+    }
+
+    @model.installments.push(Installment { pledge: pledge.id, gift: created(reply), donor, cents })
+  }
+
+  @model.shares.push(Share { gift: created(reply), election, day, donor, cents })
+}
+
+fn Run.give_unpledged(edit self) {
+  (donor, election) = (@any_donor(), @any_election())
+  @give_gift(donor, election, none)
+}
+
+fn Run.give_toward_pledge(edit self) {
+  pledge = copy @rng.choice(@model.pledges) else return
+  donor = if @between(0, 1) == 0 { pledge.donor } else { @any_donor() }
+  election = if @between(0, 1) == 0 { pledge.election } else { @any_election() }
+  @give_gift(donor, election, pledge)
+}
+
+fn Run.make_pledge(edit self) {
+  (donor, election, cents) = (@any_donor(), @any_election(), @between(1, 2000))
+  id = promise(@volunteer, donor, cents, election)
+  @model.pledges.push(Pledge { id, donor, election, cents })
+}
+
+fn Run.cancel_pledge(edit self) {
+  if @model.pledges.is_empty() { return }
+  at = @between(0, @model.pledges.size - 1)
+  expect @volunteer.post("/pledges/{@model.pledges[at].id}/cancel", "").status() == 200
+  @model.pledges[at].is_canceled = true
 }
 
 fn Run.any_detail(edit self) -> Text? {
@@ -222,13 +255,42 @@ fn Run.compare(edit self) {
   @compare_view(@any_donor())
 }
 
+// Returns two fields of each item in one of the view's lists.
+fn pairs_in(view: Reply, list: Str, first: Str, second: Str) -> List<(Int, Int)> {
+  paths_in(view, list).map(at => (view.int_at("{at}.{first}"), view.int_at("{at}.{second}")))
+}
+
 fn Run.compare_view(self, donor: Int) {
   (view, person) = (@volunteer.get("/donors/{donor}"), @model.person(donor))
-  expect json.decode<Details>(view.body) == @model.details(person)
+  details = @model.details(person)
+  expect view.int_at("id") == person and json.decode<Details>(view.body) == details
+  expect pairs_in(view, "spouses", "marriage_id", "person_id") == @model.spouses(person)
+
+  missing = json.decode<List<Text>>(view.json_at("missing_details"))
+  expect missing.has("address") == (details.address is none)
+  expect missing.has("occupation") == (details.occupation is none)
+  expect missing.has("employer") == (details.employer is none)
+
+  shares = @model.shares_of(person)
+  expect pairs_in(view, "gifts", "gift_id", "donor_id")
+    == shares.map(share => (share.gift, share.donor))
+  expect pairs_in(view, "gifts", "cents", "refunded_cents")
+    == shares.map(share => (share.cents, share.cents - @model.held(share)))
+
+  pledges = @model.pledges.filter(pledge => @model.person(pledge.donor) == person)
+  expect pairs_in(view, "pledges", "id", "outstanding_cents")
+    == pledges.map(pledge => (pledge.id, @model.outstanding(pledge)))
+
   for election in 1..=election_count {
     (at, over) = ("allowances.{election - 1}", @model.over_limit(person, election))
+    pledged = pledges
+      .filter(pledge => pledge.election == election)
+      .sum(pledge => @model.outstanding(pledge))
+    expect view.int_at("{at}.held_cents") == @model.limits[election] + over
     expect view.int_at("{at}.remaining_cents") == max(-over, 0)
     expect view.int_at("{at}.excess_cents") == max(over, 0)
+    expect view.int_at("{at}.pledged_cents") == pledged
+    expect view.int_at("{at}.pledged_over_limit_cents") == max(over + pledged, 0) - max(over, 0)
   }
 }
 
@@ -245,8 +307,8 @@ test "refund tasks, donors' views and amended reports agree with the plain model
 
     run.model.marriages[created(marry(volunteer, 1, 2))] = (1, 2)
     for _ in 0..200 {
-      match run.between(1, 36) {
-        1..=6 => run.give_gift()
+      match run.between(1, 42) {
+        1..=6 => run.give_unpledged()
         7..=10 => run.merge_some()
         11..=13 => run.separate_one()
         14..=21 => run.move_part()
@@ -257,6 +319,9 @@ test "refund tasks, donors' views and amended reports agree with the plain model
         30..=32 => run.correct_details()
         33..=34 => run.marry_two()
         35 => run.remove_marriage()
+        36..=37 => run.make_pledge()
+        38..=40 => run.give_toward_pledge()
+        41 => run.cancel_pledge()
         else => run.file_report()
       }
 

@@ -50,8 +50,16 @@ pub fn enter_donor(by: TestClient, name: Str) -> Int {
   created(by.post("/donors", json.object().put("name", name).finish()))
 }
 
-pub fn send_gift(by: TestClient, donor: Int, cents: Int, day: Str, election: Int = 1) -> Reply {
-  body = json.object().put("donor_id", donor).put("election_id", election)
+pub fn send_gift(
+  by: TestClient,
+  donor: Int,
+  cents: Int,
+  day: Str,
+  election: Int = 1,
+  pledge: Int? = none,
+) -> Reply {
+  var body = json.object().put("donor_id", donor).put("election_id", election)
+  if pledge is some(id) { body = body.put("pledge_id", id) }
   by.post("/gifts", body.put("received_on", day).put("cents", cents).finish())
 }
 
@@ -139,9 +147,9 @@ pub fn parts_shown(gift: Int) -> List<(Int, Int)> {
   paths_in(shown, "parts").map(at => (shown.int_at("{at}.donor_id"), shown.int_at("{at}.cents")))
 }
 
-pub fn promise(by: TestClient, donor: Int, cents: Int) -> Int {
-  body = json.object().put("donor_id", donor).put("election_id", 1).put("cents", cents).finish()
-  created(by.post("/pledges", body))
+pub fn promise(by: TestClient, donor: Int, cents: Int, election: Int = 1) -> Int {
+  body = json.object().put("donor_id", donor).put("election_id", election)
+  created(by.post("/pledges", body.put("cents", cents).finish()))
 }
 
 pub fn file_through(day: Str) -> Reply {
