@@ -22,13 +22,18 @@ pub fn with_token(name: Str, token: Str) -> TestClient {
 
 pub fn treasurer() -> TestClient { with_token("treasurer", admin_token) }
 
+pub fn new_volunteer(name: Str) -> TestClient {
+  body = json.object().put("name", name).put("role", "volunteer").finish()
+  id = created(treasurer().post("/accounts", body))
+  with_token(name, treasurer().post("/accounts/{id}/token", "").text_at("token"))
+}
+
 // The scene gets a volunteer, whose account is 2. Election 1 has a limit of 1,000 cents.
 pub fn with_campaign(scene: fn(TestClient)) {
   test_db.run(main.main, database.Migrations.steps, () => {
-    id = created(treasurer().post("/accounts", `{"name":"Val","role":"volunteer"}`))
-    token = treasurer().post("/accounts/{id}/token", "").text_at("token")
+    volunteer = new_volunteer("Val")
     _ = add_election("Primary", 1000)
-    scene(with_token("volunteer", token))
+    scene(volunteer)
   })
 }
 
