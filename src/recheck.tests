@@ -120,7 +120,10 @@ fn Run.separate_one(edit self) {
 
 fn Run.move_part(edit self) {
   share = copy @rng.choice(@model.shares) else return
-  (to, held) = (@any_donor(), @model.held(share))
+  spouses = @model.records.keys().filter(donor => @model.are_married(share.donor, donor))
+  anyone = @any_donor()
+  to = if @between(1, 4) == 1 { anyone } else { @rng.choice(spouses) else anyone }
+  held = @model.held(share)
   cents = match @between(1, 6) {
     1 => held + 1
     2..=3 if held > 0 => held
