@@ -1,0 +1,45 @@
+import keys
+import sql
+import server/scenarios
+import server/test_db
+import ./main
+import ./scene { database_refuses, open_refunds, parts_shown, reattribute, test_keys, treasurer }
+
+with scenarios
+with Keys, keys.KeyChecks = test_keys()
+
+const first_release_steps = 26
+
+// Annie is merged into Ann, and gave 1,600 cents, of which 400 were moved to Ann's husband.
+const old_rows: Sql = """
+  insert into election (name, limit_cents) values ('Primary', 1000);
+  insert into donor (name, kept_id, merged_into)
+    values ('Ann', null, null), ('Annie', 1, 1), ('Bo', null, null);
+  insert into marriage (donor_id, spouse_id) values (1, 3);
+  with entered as (
+    insert into gift (donor_id, election_id, received_on, cents, entered_by)
+    values (2, 1, '2027-01-10', 1600, 1))
+  insert into part (gift_id, donor_id, cents) values (1, 2, 1200), (1, 3, 400);
+  insert into refund (part_id, cents) values (1, 200);
+  insert into proposal (status, proposed_by, decided_by, change, agreement) values
+    ('approved', 1, 1,
+      jsonb_build_object('kind', 'merge', 'keep_id', 1, 'duplicate_ids', array[2]), null),
+    ('approved', 1, 1,
+      jsonb_build_object(
+        'kind', 'reattribution', 'gift_id', 1, 'from_id', 2, 'to_id', 3, 'cents', 400),
+      jsonb_build_object(
+        'signed_by', 3, 'signed_on', '2027-01-11', 'document', 'Letter', 'recorded_by', 1));
+  insert into report (through, line_count, net_cents, filed_by) values ('2027-01-31', 2, 1600, 1);
+  insert into report_line (report_id, number, dated, election_id, gift_id, cents, person_id, name)
+    values (1, 1, '2027-01-10', 1, 1, 1200, 1, 'Ann'), (1, 2, '2027-01-10', 1, 1, 400, 3, 'Bo')
+  """
+
+test "a register from the first release passes the later rules, and can still be changed" {
+  test_db.run(main.main, Migrations.steps[..first_release_steps], inserts: [old_rows], () => {
+    expect database_refuses("tasks_match_excess", "update refund set status = 'canceled'")
+
+    reattribute(treasurer(), 1, 2, 3, 150)
+    expect parts_shown(1) == [(2, 1050), (3, 550)] and open_refunds() == [(1, 50)]
+    expect treasurer().get("/reports/1/amendments").int_at("items.size") == 4
+  })
+}
