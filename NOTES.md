@@ -19,6 +19,8 @@
 5. Only the treasurer sets a limit, or approves a merge, a separation or a reattribution.
 6. A filed report never changes.
 7. A filed report, read with its amendment entries, says what the register says today.
+8. A paid refund is final.
+9. Each record belongs to one person, whose kept record is the end of its chain of merges.
 
 ## Other rules
 - Of two gifts on one day, the one entered last is the later. A moved part keeps its gift's date.

@@ -1,4 +1,5 @@
-// The tables, and the rules that the database keeps whichever route writes to it.
+// The tables, and the rules that the database keeps whichever route writes to it. Those about
+// refund tasks and amendments are in commit_checks.stet.
 import server/db
 import server/db_rules
 import server/idempotency_sql

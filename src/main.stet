@@ -6,15 +6,18 @@
 // - A gift's parts don't total its amount. `parts.after` is proved to keep the total, and the
 //   database refuses to commit any other.
 // - An excess has no refund task, or has one on the wrong gift. `limits.assess` is proved, and each
-//   change that could move an excess calls `recheck.people` before it commits.
+//   change that could move an excess calls `recheck.people`. The database works out the tasks
+//   again, and refuses to commit any others.
 // - Someone is refunded twice, or more than they gave. The database lets a part have one open task,
-//   makes a paid task final, and keeps a part's refunds within its cents.
+//   keeps a paid task as it is, and refuses a payment that takes the person below the limit.
 // - Part of a gift moves to a spouse who hasn't agreed. `parts.after` is proved to refuse, and the
-//   database won't mark the proposal as approved.
+//   database holds each part to what agreed and approved proposals have moved.
+// - A record is counted with the wrong person. The database refuses a link that wasn't approved, a
+//   loop, and a kept record that isn't the end of its chain.
 // - A filed report changes. Its lines are copies, and the database refuses to update, delete or add
 //   to them.
 // - A filed report is out of date and no amendment says so. `recheck.people` compares the two, and
-//   records the difference.
+//   records the difference. The database refuses to commit while any is left.
 // - Two changes each miss what the other did. A route that writes has to take a `Worker` or a
 //   `Treasurer`, and admitting either takes the register's one lock.
 
