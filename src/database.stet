@@ -399,5 +399,8 @@ pub Migrations is db.Schema {
         new.starts_after is not distinct from (select max(through) from report where id <> new.id)
         """,
     ),
+    // A foreign key lets one statement delete a row and add it again, which no update's check sees.
+    db_rules.on_delete("gift_is_kept", "gift", "false"),
+    db_rules.on_delete("election_is_kept", "election", "false"),
   ]
 }

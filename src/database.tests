@@ -3,7 +3,10 @@ import sql
 import server/scenarios
 import server/test_db
 import ./main
-import ./scene { database_refuses, open_refunds, parts_shown, reattribute, test_keys, treasurer }
+import ./scene {
+  database_refuses, enter_donor, give, open_refunds, parts_shown, reattribute, test_keys, treasurer,
+  with_campaign,
+}
 
 with scenarios
 with Keys, keys.KeyChecks = test_keys()
@@ -41,5 +44,26 @@ test "a register from the first release passes the later rules, and can still be
     reattribute(treasurer(), 1, 2, 3, 150)
     expect parts_shown(1) == [(2, 1050), (3, 550)] and open_refunds() == [(1, 50)]
     expect treasurer().get("/reports/1/amendments").int_at("items.size") == 4
+  })
+}
+
+test "the database refuses to replace a gift or an election with another that has its id" {
+  with_campaign(volunteer => {
+    _ = give(volunteer, enter_donor(volunteer, "Ann"), 250, "2027-01-05")
+    expect database_refuses(
+      "gift_is_kept",
+      """
+        with gone as (delete from gift returning *)
+        insert into gift (id, donor_id, election_id, received_on, cents, entered_by)
+        select id, donor_id, election_id, received_on + 1, cents, entered_by from gone
+        """,
+    )
+    expect database_refuses(
+      "election_is_kept",
+      """
+        with gone as (delete from election returning *)
+        insert into election (id, name, limit_cents) select id, name, 0 from gone
+        """,
+    )
   })
 }
