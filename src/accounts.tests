@@ -1,6 +1,6 @@
 import keys
-import server/scenarios { anonymous }
-import ./scene { test_keys, treasurer, with_campaign, with_token }
+import server/scenarios { TestClient, anonymous }
+import ./scene { new_deputy, test_keys, treasurer, with_campaign, with_token }
 
 with scenarios
 with Keys, keys.KeyChecks = test_keys()
@@ -18,9 +18,23 @@ test "only the treasurer hands out tokens, and a new token ends the last one" {
 
 test "a deputy can't get a second token for the first treasurer's account" {
   with_campaign(_ => {
-    _ = treasurer().post("/accounts", `{"name":"Deputy","role":"treasurer"}`)
-    deputy = with_token("Deputy", treasurer().post("/accounts/3/token", "").text_at("token"))
-    expect deputy.post("/accounts/1/token", "").status() == 409
+    expect new_deputy().post("/accounts/1/token", "").status() == 409
     expect treasurer().get("/elections").status() == 200
+  })
+}
+
+test "each account has just one token that works, whichever accounts are given new ones" {
+  with_campaign(volunteer => {
+    var current = Map.of_pairs([(1, treasurer()), (2, volunteer), (3, new_deputy())])
+    var ended = List<TestClient>()
+    for id in [each(1..=3), each(1..=3)] {
+      reply = current[3].post("/accounts/{id}/token", "")
+      if reply.status() == 201 {
+        ended.push(replace(edit current[id], with_token("Holder", reply.text_at("token"))))
+      }
+
+      for _, client in current { expect client.get("/elections").status() == 200 }
+      for client in ended { expect client.get("/elections").status() == 401 }
+    }
   })
 }

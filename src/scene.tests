@@ -22,8 +22,11 @@ pub fn with_token(name: Str, token: Str) -> TestClient {
 
 pub fn treasurer() -> TestClient { with_token("treasurer", admin_token) }
 
-pub fn new_volunteer(name: Str) -> TestClient {
-  body = json.object().put("name", name).put("role", "volunteer").finish()
+pub fn new_volunteer(name: Str) -> TestClient { new_account(name, "volunteer") }
+pub fn new_deputy() -> TestClient { new_account("Deputy", "treasurer") }
+
+fn new_account(name: Str, role: Str) -> TestClient {
+  body = json.object().put("name", name).put("role", role).finish()
   id = created(treasurer().post("/accounts", body))
   with_token(name, treasurer().post("/accounts/{id}/token", "").text_at("token"))
 }
