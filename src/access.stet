@@ -53,7 +53,7 @@ fn take_turn(edit tx: Tx) {
 }
 
 // The first migration adds this account, which is a treasurer's.
-const admin_id: Str = "1"
+pub const admin_id = 1
 
 data TokenOwner is Row { id: Int, role: Role }
 
@@ -64,7 +64,7 @@ pub fn sign_in(request: http.SignInRequest, admin_token: keys.Key) -> auth.SignI
   }
 
   if proof is not none {
-    return auth.by_proof_lookup(proof, _ => :found(copy admin_id, Int(Role.treasurer)))
+    return auth.by_proof_lookup(proof, _ => :found("{admin_id}", Int(Role.treasurer)))
   }
 
   auth.by_hash(request.bearer(), hash => {

@@ -1,4 +1,5 @@
 // The treasurer adds accounts, and hands out their tokens.
+import error
 import json { Json }
 import sql { Row }
 import server/auth
@@ -28,6 +29,10 @@ fn add_account(treasurer: Treasurer, edit tx: Tx, new: NewAccount) -> Created<Ad
 
 // The account's last token stops working. `must_change` fails with 404 if no row matches.
 fn replace_token(treasurer: Treasurer, edit tx: Tx, id: Int) -> http.Response {
+  if id == access.admin_id {
+    fail error.conflict("That account's token is the setting ADMIN_TOKEN.", code: "admin_token")
+  }
+
   token = auth.new_token()
   tx.must_change(
     "update {access.accounts(treasurer)} set token_hash = {token.hash} where id = {id}"

@@ -402,5 +402,14 @@ pub Migrations is db.Schema {
     // A foreign key lets one statement delete a row and add it again, which no update's check sees.
     db_rules.on_delete("gift_is_kept", "gift", "false"),
     db_rules.on_delete("election_is_kept", "election", "false"),
+    // A stored token would still let its holder in after ADMIN_TOKEN was changed.
+    db.step(
+      "admin_has_no_stored_token",
+      """
+        update account set token_hash = null where id = 1;
+        alter table account
+          add constraint admin_has_no_stored_token check (id <> 1 or token_hash is null)
+        """,
+    ),
   ]
 }

@@ -5,7 +5,7 @@ import server/test_db
 import ./main
 import ./scene {
   database_refuses, enter_donor, give, open_refunds, parts_shown, reattribute, test_keys, treasurer,
-  with_campaign,
+  with_campaign, with_token,
 }
 
 with scenarios
@@ -44,6 +44,21 @@ test "a register from the first release passes the later rules, and can still be
     reattribute(treasurer(), 1, 2, 3, 150)
     expect parts_shown(1) == [(2, 1050), (3, 550)] and open_refunds() == [(1, 50)]
     expect treasurer().get("/reports/1/amendments").int_at("items.size") == 4
+  })
+}
+
+test "a token that an earlier release stored for the first treasurer stops working" {
+  tokens: Sql = """
+    update account set token_hash = sha256('spare');
+    insert into account (name, role, token_hash) values ('Val', 'volunteer', sha256('own'))
+    """
+  test_db.run(main.main, Migrations.steps[..first_release_steps], inserts: [tokens], () => {
+    expect with_token("Deputy", "spare").get("/elections").status() == 401
+    expect with_token("Val", "own").get("/elections").status() == 200
+    expect database_refuses(
+      "admin_has_no_stored_token",
+      "update account set token_hash = sha256('spare') where id = 1",
+    )
   })
 }
 
