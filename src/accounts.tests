@@ -1,6 +1,6 @@
 import keys
 import server/scenarios { TestClient, anonymous }
-import ./scene { new_deputy, test_keys, treasurer, with_campaign, with_token }
+import ./scene { during_long_change, new_deputy, test_keys, treasurer, with_campaign, with_token }
 
 with scenarios
 with Keys, keys.KeyChecks = test_keys()
@@ -36,5 +36,14 @@ test "each account has just one token that works, whichever accounts are given n
       for _, client in current { expect client.get("/elections").status() == 200 }
       for client in ended { expect client.get("/elections").status() == 401 }
     }
+  })
+}
+
+test "a thief whose request is waiting when the token is ended can't take the account back" {
+  with_campaign(_ => {
+    senders = [treasurer(), new_deputy()]
+    replies = during_long_change(2, i => senders[i].post("/accounts/3/token", ""))
+    expect replies.map(reply => reply.status()) == [201, 401]
+    expect with_token("Owner", replies[0].text_at("token")).get("/elections").status() == 200
   })
 }

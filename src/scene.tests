@@ -3,8 +3,9 @@
 import json
 import keys { FakeKeys }
 import sql
+import tasks
 import server/db { Schema }
-import server/scenarios { Reply, TestClient, as_user }
+import server/scenarios { Reply, TestClient, as_user, set_peer }
 import server/test_db
 import ./database
 import ./main
@@ -89,6 +90,26 @@ pub fn database_refuses_together(rule: Str, statements: [sql.Statement]) -> Bool
   }
 
   false
+}
+
+// Sends requests half a second apart, while another program has the register's turn for 10 s.
+pub fn during_long_change<R: Owned>(count: Size, send: concurrent fn(Int) -> R) -> List<R> {
+  set_peer("sql", :slow(20ms))
+  (_, results) = tasks.all(hold_turn, () => tasks.map_index(count, i => {
+    _ = tasks.sleep(500ms * (i + 1))
+    send(i)
+  }))
+
+  results
+}
+
+fn hold_turn() {
+  with db.Pool = db.new_pool(), db.Db = test_db.of_scene() {
+    db.read_committed(tx => {
+      _ = tx.one<Int>("select id from writing_turn for update")
+      for _ in 0..500 { _ = tx.one<Int>("select 1") }
+    })
+  }
 }
 
 pub fn set_limit(limit_cents: Int, election: Int = 1) {
