@@ -47,3 +47,25 @@ test "a thief whose request is waiting when the token is ended can't take the ac
     expect with_token("Owner", replies[0].text_at("token")).get("/elections").status() == 200
   })
 }
+
+// Every route that writes takes a Worker, as /donors does, or a Treasurer, as /elections does.
+test "a change is saved exactly if its turn comes before its token is ended" {
+  (account, path) = each((2, "/donors"), (3, "/donors"), (3, "/elections"))
+  ended_at = each(0..3)
+  with_campaign(volunteer => {
+    caller = if account == 2 { volunteer } else { new_deputy() }
+    before = treasurer().get(path).int_at("items.size")
+    statuses = during_long_change(3, i => {
+      if i == ended_at {
+        return treasurer().post("/accounts/{account}/token", "").status()
+      }
+
+      var body = json.object().put("name", "Name {i}")
+      if path == "/elections" { body = body.put("limit_cents", 1000) }
+      caller.post(path, body.finish()).status()
+    })
+
+    expect statuses == List.filled_by(3, i => if i <= ended_at { 201 } else { 401 })
+    expect treasurer().get(path).int_at("items.size") == before + ended_at
+  })
+}
