@@ -21,6 +21,8 @@
 7. A filed report, read with its amendment entries, says what the register says today.
 8. A paid refund is final.
 9. Each record belongs to one person, whose kept record is the end of its chain of merges.
+10. An account has one token that works. Once that's ended, no change is saved under it, even one that
+    was already waiting.
 
 ## Other rules
 - Of two gifts on one day, the one entered last is the later. A moved part keeps its gift's date.

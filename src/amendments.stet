@@ -5,13 +5,13 @@ import sql { Row }
 import server/db { Page, Tx }
 import server/http
 import server/verbs { Verbs }
-import ./access { Reader }
+import ./access { Login, Reader }
 import ./difference
 import ./ids { DonorId, GiftId, ReportId }
 import ./reports { Line, line_columns, line_order }
 import ./values { Paging }
 
-pub fn add_routes(edit router: http.Router<Text>) {
+pub fn add_routes(edit router: http.Router<Login>) {
   router.query("GET /reports/:id/amendments", list_amendments)
 }
 

@@ -7,7 +7,7 @@ import server/db { Tx }
 import server/http
 import server/row
 import server/verbs { Verbs }
-import ./access { Reader }
+import ./access { Login, Reader }
 import ./donors { Donor, Person }
 import ./elections { Election }
 import ./ids { DonorId, ElectionId, GiftId }
@@ -17,7 +17,7 @@ import ./pledges { Pledge }
 import ./refunds { Refund }
 import ./values { Cents }
 
-pub fn add_routes(edit router: http.Router<Text>) { router.query("GET /donors/:id", show_donor) }
+pub fn add_routes(edit router: http.Router<Login>) { router.query("GET /donors/:id", show_donor) }
 
 type Detail = address | occupation | employer
 Detail is Json

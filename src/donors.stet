@@ -7,12 +7,12 @@ import server/db { Page, Tx }
 import server/http { Created }
 import server/row
 import server/verbs { Verbs }
-import ./access { Reader, Worker }
+import ./access { Login, Reader, Worker }
 import ./ids { DonorId }
 import ./recheck
 import ./values { Paging, Words }
 
-pub fn add_routes(edit router: http.Router<Text>) {
+pub fn add_routes(edit router: http.Router<Login>) {
   router.read("GET /donors", list_people)
   router.change("POST /donors", add_donor)
   router.change("PATCH /donors/:id", correct_donor)

@@ -5,12 +5,12 @@ import sql { Row }
 import server/db { Page, Tx }
 import server/http { Created }
 import server/verbs { Verbs }
-import ./access { Reader, Treasurer }
+import ./access { Login, Reader, Treasurer }
 import ./ids { DonorId, ElectionId }
 import ./recheck
 import ./values { Cents, Paging, Words }
 
-pub fn add_routes(edit router: http.Router<Text>) {
+pub fn add_routes(edit router: http.Router<Login>) {
   router.read("GET /elections", list_elections)
   router.change("POST /elections", add_election)
   router.with(http.Options { time_limit: 5m }, slow => {

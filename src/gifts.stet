@@ -9,7 +9,7 @@ import server/db { Page, Tx }
 import server/http { Created }
 import server/row
 import server/verbs { Verbs }
-import ./access { Reader, Treasurer, Worker }
+import ./access { Login, Reader, Treasurer, Worker }
 import ./calendar
 import ./donors
 import ./elections
@@ -19,7 +19,7 @@ import ./pledges
 import ./recheck
 import ./values { Cents, Paging, PositiveCents }
 
-pub fn add_routes(edit router: http.Router<Text>) {
+pub fn add_routes(edit router: http.Router<Login>) {
   router.read("GET /gifts", list_gifts)
   router.query("GET /gifts/:id", show_gift)
   router.change("POST /gifts", add_gift)

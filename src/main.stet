@@ -20,6 +20,8 @@
 //   records the difference. The database refuses to commit while any is left.
 // - Two changes each miss what the other did. A route that writes has to take a `Worker` or a
 //   `Treasurer`, and admitting either takes the register's one lock.
+// - A change is saved under a token that has been ended. Admitting either of those looks the token
+//   up again, once it has the lock.
 
 import cores
 import keys
@@ -28,7 +30,7 @@ import system
 import server/config
 import server/db { Db, Tx }
 import server/http
-import ./access { Role }
+import ./access { Login, Role }
 import ./accounts
 import ./amendments
 import ./database
@@ -42,7 +44,7 @@ import ./proposals
 import ./refunds
 import ./reports
 
-fn add_routes(edit router: http.Router<Text>) {
+fn add_routes(edit router: http.Router<Login>) {
   accounts.add_routes(edit router)
   elections.add_routes(edit router)
   donors.add_routes(edit router)

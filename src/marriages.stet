@@ -7,11 +7,11 @@ import server/db { Tx }
 import server/http { Created }
 import server/row
 import server/verbs { Verbs }
-import ./access { Treasurer, Worker }
+import ./access { Login, Treasurer, Worker }
 import ./donors
 import ./ids { DonorId }
 
-pub fn add_routes(edit router: http.Router<Text>) {
+pub fn add_routes(edit router: http.Router<Login>) {
   router.change("POST /marriages", add_marriage)
   router.change("DELETE /marriages/:id", remove_marriage)
 }

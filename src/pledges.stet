@@ -7,13 +7,13 @@ import server/db { Tx }
 import server/http { Created }
 import server/row
 import server/verbs { Verbs }
-import ./access { Reader, Worker }
+import ./access { Login, Reader, Worker }
 import ./donors { Donor }
 import ./elections
 import ./ids { DonorId, ElectionId, PledgeId }
 import ./values { Cents, PositiveCents }
 
-pub fn add_routes(edit router: http.Router<Text>) {
+pub fn add_routes(edit router: http.Router<Login>) {
   router.query("GET /pledges/:id", show_pledge)
   router.change("POST /pledges", add_pledge)
   router.change("POST /pledges/:id/cancel", cancel_pledge)

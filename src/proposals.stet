@@ -7,7 +7,7 @@ import server/db { Page, Tx }
 import server/http { Created }
 import server/row
 import server/verbs { Verbs }
-import ./access { Reader, Treasurer, Worker }
+import ./access { Login, Reader, Treasurer, Worker }
 import ./amendments { Cause }
 import ./calendar
 import ./ids { DonorId, ProposalId }
@@ -16,7 +16,7 @@ import ./reattributions { Reattribution }
 import ./recheck
 import ./values { Paging, Words }
 
-pub fn add_routes(edit router: http.Router<Text>) {
+pub fn add_routes(edit router: http.Router<Login>) {
   router.read("GET /proposals", list_proposals)
   router.query("GET /proposals/:id", show_proposal)
   router.change("POST /proposals", add_proposal)

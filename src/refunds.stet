@@ -6,14 +6,14 @@ import time { Date }
 import server/db { Page, Tx }
 import server/http
 import server/verbs { Verbs }
-import ./access { Reader, Treasurer }
+import ./access { Login, Reader, Treasurer }
 import ./calendar
 import ./gifts
 import ./ids { DonorId, ElectionId, GiftId, RefundId }
 import ./recheck
 import ./values { Cents, Paging }
 
-pub fn add_routes(edit router: http.Router<Text>) {
+pub fn add_routes(edit router: http.Router<Login>) {
   router.read("GET /refunds", list_refunds)
   router.change("POST /refunds/:id/pay", pay_refund)
 }

@@ -7,13 +7,13 @@ import server/db { Page, Tx }
 import server/http { Created }
 import server/row
 import server/verbs { Verbs }
-import ./access { Reader, Treasurer }
+import ./access { Login, Reader, Treasurer }
 import ./calendar
 import ./donors
 import ./ids { DonorId, ElectionId, GiftId, RefundId, ReportId }
 import ./values { Paging }
 
-pub fn add_routes(edit router: http.Router<Text>) {
+pub fn add_routes(edit router: http.Router<Login>) {
   router.read("GET /reports", list_reports)
   router.query("GET /reports/:id", show_report)
   router.query("GET /reports/:id/lines", list_lines)
