@@ -1,8 +1,9 @@
-// What has to hold through crashes, outages and lost replies.
+// What has to hold through crashes, outages, lost replies and crowds.
+import tasks
 import server/scenarios
 import ./scene {
-  approve, created, enter_donor, file_through, give, open_refunds, propose_merge, send_gift,
-  test_keys, with_campaign,
+  approve, created, during_long_change, enter_donor, file_through, give, open_refunds, promise,
+  propose_merge, send_gift, set_limit, test_keys, with_campaign,
 }
 
 with scenarios
@@ -35,5 +36,31 @@ test "a merge is saved with its refund task and its amendments, or not at all" {
     people = volunteer.get("/donors").int_at("items.size")
     entries = volunteer.get("/reports/1/amendments").int_at("items.size")
     expect (people, open_refunds().size, entries) == if is_merged { (1, 1, 2) } else { (2, 0, 0) }
+  })
+}
+
+const reads: List<Text> = [
+  "/healthz", "/elections", "/donors", "/donors/1", "/gifts", "/gifts/1", "/pledges/1",
+  "/proposals", "/proposals/1", "/refunds", "/reports", "/reports/1", "/reports/1/lines",
+  "/reports/1/amendments",
+]
+
+test "no read waits for a change, whoever's changes are waiting, and each of those gets its turn" {
+  by_treasurer = each(false, true)
+  with_campaign(volunteer => {
+    (ann, annie) = (enter_donor(volunteer, "Ann"), enter_donor(volunteer, "Annie"))
+    _ = (give(volunteer, ann, 100, "2027-01-10"), promise(volunteer, ann, 100))
+    _ = (created(propose_merge(volunteer, ann, [annie])), created(file_through("2027-01-31")))
+    _ = during_long_change(2, i => {
+      if i == 0 {
+        _ = tasks.map_index(32, n => {
+          if by_treasurer { set_limit(1000 + n) } else { _ = enter_donor(volunteer, "Bo") }
+        })
+      } else {
+        asked_at = Clock.monotonic()
+        expect tasks.map(reads, path => volunteer.get(path).status()).all(status => status == 200)
+        expect Clock.monotonic() - asked_at < 2s
+      }
+    })
   })
 }
