@@ -3,7 +3,7 @@ import tasks
 import server/scenarios
 import ./scene {
   approve, created, during_long_change, enter_donor, file_through, give, open_refunds, promise,
-  propose_merge, send_gift, set_limit, test_keys, with_campaign,
+  propose_merge, send_gift, set_limit, test_keys, treasurer, with_campaign,
 }
 
 with scenarios
@@ -62,5 +62,13 @@ test "no read waits for a change, whoever's changes are waiting, and each of tho
         expect Clock.monotonic() - asked_at < 2s
       }
     })
+  })
+}
+
+test "a body may have 64 KiB, and a larger one gets 413, whoever may send it" {
+  (path, fields) = each(("/donors", `{"name":"A"}`), ("/reports", `{"through":"2027-01-31"}`))
+  with_campaign(_ => {
+    expect treasurer().post(path, fields.pad_end(65_537)).status() == 413
+    expect treasurer().post(path, fields.pad_end(65_536)).status() == 201
   })
 }
