@@ -43,6 +43,8 @@ import ./pledges
 import ./proposals
 import ./refunds
 import ./reports
+import ./values { max_body }
+import ./write_queue { WritesQueue }
 
 fn add_routes(edit router: http.Router<Login>) {
   accounts.add_routes(edit router)
@@ -69,7 +71,7 @@ pub fn main() {
     fail config.invalid("ADMIN_TOKEN", "it's under 16 bytes, so it could be guessed")
   }
 
-  http_config = http.Config { max_body: 65_536, staff_role: Int(Role.treasurer) }
+  http_config = http.Config { max_body, staff_role: Int(Role.treasurer) }
 
   // Check the settings first, since a migration can't be undone.
   http_config.validate(host)
@@ -88,6 +90,7 @@ pub fn main() {
         request => access.sign_in(request, admin_token),
         http.json_errors,
         add_routes,
+        order: WritesQueue {},
       )
     }
   })

@@ -2,6 +2,8 @@
 import unicode
 import server/owned
 
+pub const max_body = 65_536
+
 const max_cents = 100_000_000_000  // A billion dollars, so that totals are far from overflowing.
 
 pub type Cents = Int where 0 <= it <= max_cents
