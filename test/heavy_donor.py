@@ -1,5 +1,5 @@
 #!/usr/bin/env python3
-"""Changes a person who has very many reported gifts, and the longest details that are allowed."""
+"""Makes each kind of amendment for a person with very many gifts and the longest details."""
 import json
 import os
 import subprocess
@@ -26,8 +26,14 @@ def sql(statement):
     return subprocess.check_output(["psql", "-XAtc", statement, os.environ["DATABASE_URL"]], text=True)
 
 
-def amendment_count():
-    return int(sql("select count(*) from amendment"))
+def entries_made(path, body=None, method=None):
+    before = int(sql("select count(*) from amendment"))
+    call(path, body, method)
+    return int(sql("select count(*) from amendment")) - before
+
+
+def propose(**change):
+    return f"/proposals/{call('/proposals', change)['id']}"
 
 
 def wait_until_up():
@@ -41,7 +47,7 @@ def wait_until_up():
 
 def run_campaign():
     election = call("/elections", {"name": "Primary", "limit_cents": GIFTS})["id"]
-    heavy = call("/donors", LONGEST)["id"]
+    heavy, other = (call("/donors", LONGEST)["id"] for _ in range(2))
 
     # Entering these one by one would take many minutes.
     sql(f"""
@@ -53,8 +59,22 @@ def run_campaign():
         """)
     call("/reports", {"through": "2024-01-31"})
 
-    call(f"/donors/{heavy}", {"name": "Ann"}, method="PATCH")
-    assert amendment_count() == 2 * GIFTS
+    merge = propose(kind="merge", keep_id=other, duplicate_ids=[heavy])
+    assert entries_made(f"{merge}/approve", method="POST") == 2 * GIFTS
+    separation = propose(kind="separation", donor_id=heavy, from_id=other)
+    assert entries_made(f"{separation}/approve", method="POST") == 2 * GIFTS
+    assert entries_made(f"/donors/{heavy}", {"name": "𠮟" * 300}, method="PATCH") == 2 * GIFTS
+
+    late = {"donor_id": heavy, "election_id": election, "received_on": "2024-01-20", "cents": 1}
+    assert entries_made("/gifts", late) == 1
+    [task] = call(f"/donors/{heavy}")["refunds"]
+    assert entries_made(f"/refunds/{task['id']}/pay", {"paid_on": "2024-01-21"}) == 1
+    assert entries_made("/gifts/1/void", method="POST") == 1
+
+    call("/marriages", {"donor_id": heavy, "spouse_id": other})
+    move = propose(kind="reattribution", gift_id=GIFTS, from_id=heavy, to_id=other, cents=1)
+    call(f"{move}/agreement", {"signed_by": other, "signed_on": "2024-02-01", "document": "Letter"})
+    assert entries_made(f"{move}/approve", method="POST") == 2
 
 
 server = subprocess.Popen([os.environ["PROGRAM"]], env={**os.environ, "ADMIN_TOKEN": TOKEN})
