@@ -47,7 +47,14 @@ pub fn record(edit tx: Tx, person_ids: [DonorId], cause: Cause) {
   gift_ids = tx.all<GiftId>("""
     select distinct part.gift_id from donor join part on part.donor_id = donor.id
     where donor.person_id = any({person_ids})
+    order by part.gift_id
     """)
+
+  // Each line has a copy of its person's details, so all of them at once might not fit in memory.
+  for batch in gift_ids.chunks(500) { amend_gifts(edit tx, batch, cause) }
+}
+
+fn amend_gifts(edit tx: Tx, gift_ids: [GiftId], cause: Cause) {
   changes = difference.between(as_amended(edit tx, gift_ids), as_now(edit tx, gift_ids))
   removals = changes.removed.map(reported => NewAmendment { action: :remove, cause, reported })
   additions = changes.added.map(reported => NewAmendment { action: :add, cause, reported })
