@@ -134,3 +134,26 @@ test "the database keeps what a spouse agreed to, and takes only a treasurer's d
     )
   })
 }
+
+// What another program would write to propose, approve and make a move within the joint gift.
+fn direct_move(from: Int, to: Int, cents: Int, signer: Int) -> List<sql.Statement> {
+  [
+    """
+      insert into proposal (change, agreement, proposed_by) values (
+        jsonb_build_object('kind', 'reattribution', 'gift_id', 1,
+          'from_id', {from}::bigint, 'to_id', {to}::bigint, 'cents', {cents}::bigint),
+        jsonb_build_object('signed_by', {signer}::bigint), 2)
+      """,
+    "update proposal set status = 'approved', decided_by = 1 where status = 'pending'",
+    "update part set cents = cents - {cents} where donor_id = {from}",
+    "update part set cents = cents + {cents} where donor_id = {to}",
+  ]
+}
+
+test "the database refuses a negative move, whose giver would agree in place of its taker" {
+  with_campaign(volunteer => {
+    (ann, bo, gift) = joint_gift(volunteer)
+    reattribute(volunteer, gift, ann, bo, 800)
+    expect database_refuses_together("reattribution_is_positive", direct_move(bo, ann, -600, ann))
+  })
+}
