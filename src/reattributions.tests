@@ -157,3 +157,15 @@ test "the database refuses a negative move, whose giver would agree in place of 
     expect database_refuses_together("reattribution_is_positive", direct_move(bo, ann, -600, ann))
   })
 }
+
+test "however a move is written, the database lets a part grow only if its donor signed" {
+  (from, to) = each((1, 2), (2, 1))
+  (cents, signer) = (each(-800, -1, 0, 1, 800), each(1, 2))
+  with_campaign(volunteer => {
+    (ann, bo, gift) = joint_gift(volunteer)
+    reattribute(volunteer, gift, ann, bo, 800)
+    is_refused = database_refuses_together("reattribution_is", direct_move(from, to, cents, signer))
+    expect parts_shown(gift).all(((donor, held)) => held <= 800 or donor == signer)
+    if cents > 0 and signer == to { expect not is_refused }
+  })
+}
