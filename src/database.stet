@@ -411,5 +411,13 @@ pub Migrations is db.Schema {
           add constraint admin_has_no_stored_token check (id <> 1 or token_hash is null)
         """,
     ),
+    // A negative move would go to `from_id`, who hasn't agreed to it.
+    db.step(
+      "reattribution_is_positive",
+      """
+        alter table proposal add constraint reattribution_is_positive check (
+          change->>'kind' <> 'reattribution' or ((change->>'cents')::bigint > 0) is true)
+        """,
+    ),
   ]
 }
