@@ -26,6 +26,7 @@
 
 ## Other rules
 - Of two gifts on one day, the one entered last is the later. A moved part keeps its gift's date.
+  If a merge gives one person two parts of a gift, the one made last is the later.
 - A gift over the limit is accepted, and gets a refund task.
 - A refund task's amount never changes. It's canceled, and another is opened.
 - A person has the kept record's name and details. One that it lacks comes from the newest of their

@@ -13,6 +13,9 @@ fn Holding.place(self) -> (Int, Int, Int) { (@received_on.day_number(), @gift_id
 spec fn came_first(one: Holding, other: Holding) -> Bool {
   one.received_on.day_number() < other.received_on.day_number()
     or (one.received_on == other.received_on and one.gift_id < other.gift_id)
+    or (one.received_on == other.received_on
+      and one.gift_id == other.gift_id
+      and one.part_id < other.part_id)
 }
 
 spec fn total(holdings: [Holding]) -> Int { holdings.sum(holding => holding.cents) }
