@@ -4,9 +4,17 @@
 - **What does a limit cover?** Taken to be one person's gifts to one election. Each gift names its
   election, and a new limit applies to the gifts already entered too.
 - **Whose agreement does a reattribution need?** Taken to be that of the spouse who takes the part.
-  Some jurisdictions want both signatures, or set a deadline. Neither is enforced.
+  Some jurisdictions want both signatures, or set a deadline. Neither is enforced, and an agreement may
+  be dated any time before its gift, too.
 - **What if a refund was paid, and the donor turns out not to have been over the limit?** The money
-  has gone, so the refund stays paid, and the donor may give that much again.
+  has gone, so the refund stays paid, and the donor may give that much again. After a separation
+  it's shown under its gift's record, even if it was sent to the kept record's address.
+- **What if a task is replaced after its check was sent, but before that's recorded?** The payment is
+  refused, and the new task asks for the whole excess, so record a payment before sending it. The
+  alternative is to accept a payment of part of a task, or of a canceled one.
+- **Should a change of name need the treasurer?** It doesn't, though it puts a record's gifts in another
+  name and amends the filed reports. The register doesn't keep who made it, and nothing limits how many
+  a volunteer makes, though each adds two lasting entries for every reported line.
 - **Which details must a donor have?** Taken to be an address, an occupation and an employer, however
   little they give. Missing ones are shown, and block neither a gift nor a report.
 
@@ -42,8 +50,9 @@
 - A gift can't be edited, only voided and entered again, and can't be voided once any of it is refunded.
 - A pledge uses none of the allowance. A gift that names it pays it by the gift's whole amount, whatever
   is later refunded or moved, for as long as both are under one person and the gift isn't void.
+- A canceled pledge stays canceled, though a gift may still name it.
 - A report lists gifts by the day received, and paid refunds, as negative lines, by the day paid.
 - Not only merges amend a report. So do separations, reattributions, voids, corrected details, and gifts
   or payments that are dated in its period.
 - No date but a pledge's may be in the future. A day counts once it has begun in any time zone.
-- An amount is at most $1,000,000,000, and a text at most 300 characters.
+- An amount is at most $1,000,000,000, a text 300 characters, and a request's body 64 KiB.
