@@ -1,6 +1,6 @@
 // What has to hold through crashes, outages, lost replies and crowds.
 import tasks
-import server/scenarios
+import server/scenarios { wait }
 import ./scene {
   approve, created, during_long_change, enter_donor, file_through, give, open_refunds, promise,
   propose_merge, send_gift, set_limit, test_keys, treasurer, with_campaign,
@@ -29,6 +29,9 @@ test "a merge is saved with its refund task and its amendments, or not at all" {
     _ = created(file_through("2027-01-31"))
     proposal = created(propose_merge(volunteer, ann, [annie]))
     reply = simulate(() => approve(proposal))
+
+    // A write whose caller was cut off runs on, and could commit between two of these reads.
+    wait(1m)
 
     is_merged = volunteer.get("/proposals/{proposal}").text_at("status") == "approved"
     if reply.end is :status(200) { expect is_merged }
