@@ -2,20 +2,12 @@ import keys
 import tasks
 import server/scenarios
 import ./scene {
-  created, database_refuses, enact, enter_donor, file_through, give, marry, paths_in, pay,
+  created, database_refuses, enact, enter_donor, entries, file_through, give, marry, pay,
   propose_merge, propose_separation, reattribute, test_keys, treasurer, with_campaign,
 }
 
 with scenarios
 with Keys, keys.KeyChecks = test_keys()
-
-fn entries(report: Int) -> List<Text> {
-  page = treasurer().get("/reports/{report}/amendments")
-  paths_in(page, "items").map(at => {
-    line = "{page.text_at("{at}.line.name")} {page.int_at("{at}.line.cents")}"
-    "{page.text_at("{at}.cause")}: {page.text_at("{at}.action")} {line}"
-  })
-}
 
 test "a merge amends just the reported lines that it changes, and a separation amends them back" {
   with_campaign(volunteer => {

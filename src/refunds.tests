@@ -1,9 +1,9 @@
 import keys
 import tasks
-import server/scenarios
+import server/scenarios { TestClient }
 import ./scene {
-  add_election, database_refuses, database_refuses_together, enter_donor, give, open_refunds, pay,
-  refusal, set_limit, test_keys, with_campaign,
+  add_election, created, database_refuses, database_refuses_together, enter_donor, entries,
+  file_through, give, open_refunds, paths_in, pay, refusal, set_limit, test_keys, with_campaign,
 }
 
 with scenarios
@@ -79,6 +79,35 @@ test "a refund is paid once, even if it's sent three times at once" {
     gift = give(volunteer, enter_donor(volunteer, "Ann"), 1300, "2027-01-10")
     expect tasks.map_index(3, _ => pay(1, "2027-01-20").status()).sorted() == [200, 409, 409]
     expect volunteer.get("/gifts/{gift}").int_at("parts.0.refunded_cents") == 300
+  })
+}
+
+// Returns Ann, whose two gifts open task 1, for 600 of gift 2.
+fn two_gifts(volunteer: TestClient) -> Int {
+  ann = enter_donor(volunteer, "Ann Lee")
+  for day in ["2026-03-01", "2026-05-01"] { _ = give(volunteer, ann, 800, day) }
+  ann
+}
+
+test "a check that was sent before its task was replaced is recorded, and just the rest is owed" {
+  with_campaign(volunteer => {
+    ann = two_gifts(volunteer)
+    _ = give(volunteer, ann, 100, "2026-04-01")
+    _ = created(file_through("2026-06-30"))
+    expect pay(1, "2026-05-10").status() == 200
+
+    listed = volunteer.get("/refunds")
+    expect paths_in(listed, "items")
+        .map(at => "{listed.text_at("{at}.status")} {listed.int_at("{at}.cents")}")
+      == ["paid 600", "canceled 700", "open 100"]
+    expect open_refunds() == [(2, 100)]
+
+    view = volunteer.get("/donors/{ann}")
+    expect view.int_at("allowances.0.held_cents") == 1100
+    expect view.int_at("allowances.0.excess_cents") == 100
+    expect entries(1) == ["paid_refund: add Ann Lee -600"]
+    expect volunteer.get("/reports/1/amendments").int_at("items.0.line.refund_id") == 1
+    for task in [1, 2] { expect refusal(pay(task, "2026-05-10")) == "409 not_open" }
   })
 }
 

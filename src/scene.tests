@@ -184,3 +184,12 @@ pub fn promise(by: TestClient, donor: Int, cents: Int, election: Int = 1) -> Int
 pub fn file_through(day: Str) -> Reply {
   treasurer().post("/reports", json.object().put("through", day).finish())
 }
+
+// Returns a report's amendment entries, as in "merge: add Ann 200".
+pub fn entries(report: Int) -> List<Text> {
+  page = treasurer().get("/reports/{report}/amendments")
+  paths_in(page, "items").map(at => {
+    line = "{page.text_at("{at}.line.name")} {page.int_at("{at}.line.cents")}"
+    "{page.text_at("{at}.cause")}: {page.text_at("{at}.action")} {line}"
+  })
+}
