@@ -2,7 +2,9 @@
 import json
 import keys
 import random
+import sql { Row }
 import server/scenarios { Reply, TestClient }
+import server/test_db
 import ./model {
   Change, Details, Installment, Line, Model, Pledge, Repayment, Share, donor_count, election_count,
   in_report_order, january,
@@ -186,21 +188,43 @@ fn Run.take_up_proposal(edit self) {
   @try_approving(at)
 }
 
-fn Run.pay_oldest_task(edit self) {
-  open = treasurer().get("/refunds?status=open")
-  if open.int_at("items.size") == 0 { return }
+data StoredTask is Row { id: Int, status: Text, gift: Int, donor: Int, cents: Int }
 
-  task =
-    (open.int_at("items.0.gift_id"), open.int_at("items.0.person_id"), open.int_at("items.0.cents"))
+// No route shows which of a person's records a task is under.
+fn all_tasks() -> List<StoredTask> {
+  with db.Pool = db.new_pool(), db.Db = test_db.of_scene() {
+    db.all<StoredTask>("""
+      select refund.id, refund.status, part.gift_id as gift, part.donor_id as donor, refund.cents
+      from refund join part on part.id = refund.part_id order by refund.id
+      """)
+  }
+}
+
+fn open_cents() -> Int { open_refunds().sum(((_, cents)) => cents) }
+
+// Whatever became of its task, a check is recorded once, and exactly if its money is still owed.
+fn Run.try_paying(edit self, task: StoredTask) {
+  StoredTask { id, gift, donor, cents, .. } = task
   all_owed = @model.owed()
-  owed = all_owed.first_where(owed => (owed.gift, @model.person(owed.donor), owed.cents) == task)
-    else panic("the tasks matched after the last step")
-  day = @between(owed.day, last_day)
-  id = open.int_at("items.0.id")
-  expect pay(id, january(day)).status() == 200
+  on_part = all_owed.first_where(owed => owed.gift == gift and owed.donor == donor)
+  (day, open_before) = (@between(on_part?.day else 1, last_day), open_cents())
+  reply = pay(id, january(day))
+  is_paid = @model.repayments.any(paid => paid.id == id)
+  if on_part is some(owed) and cents <= owed.cents and not is_paid {
+    expect reply.status() == 200
+    expect open_cents() == open_before - cents
+    @model.repayments.push(Repayment { id, gift, election: owed.election, day, donor, cents })
+  } else {
+    expect refusal(reply) == "409 not_open"
+  }
+}
 
-  Share { gift, election, donor, cents, .. } = owed
-  @model.repayments.push(Repayment { id, gift, election, day, donor, cents })
+fn Run.pay_oldest_task(edit self) {
+  @try_paying(all_tasks().first_where(task => task.status == "open") else return)
+}
+
+fn Run.pay_recent_task(edit self) {
+  @try_paying(copy @rng.choice(all_tasks().last_items(6)) else return)
 }
 
 fn Run.void_gift(edit self) {
@@ -297,20 +321,25 @@ fn Run.compare_view(self, donor: Int) {
   }
 }
 
+fn start_run(volunteer: TestClient, seed: Int) -> Run {
+  var run = Run { volunteer, rng: random.new(seed) }
+  run.model.limits = Map.of_pairs([(1, 1000), (add_election("General", 600), 600)])
+  for donor in 1..=donor_count {
+    name = "Donor {donor}"
+    run.model.records[enter_donor(volunteer, name)] = Details { name }
+  }
+
+  run.model.marriages[created(marry(volunteer, 1, 2))] = (1, 2)
+  run
+}
+
 test "refund tasks, donors' views and amended reports agree with the plain model" {
   set_time_limit(5m)
   seed = each(1..=8)
   with_campaign(volunteer => {
-    var run = Run { volunteer, rng: random.new(seed) }
-    run.model.limits = Map.of_pairs([(1, 1000), (add_election("General", 600), 600)])
-    for donor in 1..=donor_count {
-      name = "Donor {donor}"
-      run.model.records[enter_donor(volunteer, name)] = Details { name }
-    }
-
-    run.model.marriages[created(marry(volunteer, 1, 2))] = (1, 2)
+    var run = start_run(volunteer, seed)
     for _ in 0..200 {
-      match run.between(1, 42) {
+      match run.between(1, 44) {
         1..=6 => run.give_unpledged()
         7..=10 => run.merge_some()
         11..=13 => run.separate_one()
@@ -325,9 +354,36 @@ test "refund tasks, donors' views and amended reports agree with the plain model
         36..=37 => run.make_pledge()
         38..=40 => run.give_toward_pledge()
         41 => run.cancel_pledge()
+        42..=43 => run.pay_recent_task()
         else => run.file_report()
       }
 
+      run.compare()
+    }
+  })
+}
+
+test "however tasks were replaced, a check is recorded exactly if its money is still owed" {
+  set_time_limit(5m)
+  seed = each(1..=8)
+  with_campaign(volunteer => {
+    var run = start_run(volunteer, seed)
+    for _ in 0..10 { run.give_unpledged() }
+    for _ in 0..30 {
+      match run.between(1, 10) {
+        1..=2 => run.give_unpledged()
+        3..=4 => run.merge_some()
+        5 => run.separate_one()
+        6..=7 => run.move_part()
+        8 => run.void_gift()
+        else => run.change_limit()
+      }
+    }
+
+    var sent = all_tasks() + all_tasks()  // Each is sent twice.
+    run.rng.shuffle(edit sent)
+    for task in sent {
+      run.try_paying(task)
       run.compare()
     }
   })
