@@ -9,9 +9,6 @@
 - **What if a refund was paid, and the donor turns out not to have been over the limit?** The money
   has gone, so the refund stays paid, and the donor may give that much again. After a separation
   it's shown under its gift's record, even if it was sent to the kept record's address.
-- **What if a task is replaced after its check was sent, but before that's recorded?** The payment is
-  refused, and the new task asks for the whole excess, so record a payment before sending it. The
-  alternative is to accept a payment of part of a task, or of a canceled one.
 - **Should a change of name need the treasurer?** It doesn't, though it puts a record's gifts in another
   name and amends the filed reports. The register doesn't keep who made it, and nothing limits how many
   a volunteer makes, though each adds two lasting entries for every reported line.
@@ -31,6 +28,8 @@
 9. Each record belongs to one person, whose kept record is the end of its chain of merges.
 10. An account has one token that works. Once that's ended, no change is saved under it, even one that
     was already waiting.
+11. A payment is accepted only for money that's owed on that part at that moment, and lowers the open
+    tasks by exactly its amount.
 
 ## Other rules
 - Of two gifts on one day, the one entered last is the later. A moved part keeps its gift's date.

@@ -419,5 +419,34 @@ pub Migrations is db.Schema {
           change->>'kind' <> 'reattribution' or ((change->>'cents')::bigint > 0) is true)
         """,
     ),
+    // An excess falls on the latest gifts first. So a payment was owed on its part exactly if that
+    // part and the person's earlier ones still reach the limit without it.
+    db_rules.on_update(
+      "payment_was_owed",
+      "part",
+      """
+        new.refunded_cents = old.refunded_cents or (
+          select sum(part.cents - part.refunded_cents) >= min(election.limit_cents)
+          from donor
+          join part on part.donor_id = donor.id
+          join gift on gift.id = part.gift_id and gift.voided_by is null
+          join election on election.id = gift.election_id
+          where donor.person_id = (select person_id from donor where id = new.donor_id)
+            and election.id = (select election_id from gift where id = new.gift_id)
+            and (gift.received_on, gift.id, part.id)
+              <= ((select received_on from gift where id = new.gift_id), new.gift_id, new.id))
+        """,
+    ),
+    db_rules.drop("only_excess_is_paid"),
+    // An open task can be canceled or paid, and a canceled one can only be paid.
+    db_rules.on_update(
+      "refund_only_advances",
+      "refund",
+      """
+        (old.status = 'open' or (old.status = 'canceled' and new.status = 'paid'))
+        and new.id = old.id and new.cents = old.cents and new.part_id = old.part_id
+        """,
+    ),
+    db_rules.drop("refund_is_closed_once"),
   ]
 }

@@ -9,7 +9,7 @@
 //   change that could move an excess calls `recheck.people`. The database works out the tasks
 //   again, and refuses to commit any others.
 // - Someone is refunded twice, or more than they gave. The database lets a part have one open task,
-//   keeps a paid task as it is, and refuses a payment that takes the person below the limit.
+//   keeps a paid task as it is, and refuses a payment of more than is owed on its part.
 // - Part of a gift moves to a spouse who hasn't agreed. `parts.after` is proved to refuse, and the
 //   database holds each part to what agreed and approved proposals have moved.
 // - A record is counted with the wrong person. The database refuses a link that wasn't approved, a

@@ -56,10 +56,21 @@ fn list_refunds(_: Reader, filter: Filter, paging: Paging) -> Page<Refund> {
 
 data Payment is Json { paid_on: Date }
 
-// Records that the money has gone back.
+// What the open task on this one's part is for, or 0 if there's none.
+fn owed_on_part(edit tx: Tx, id: RefundId) -> Cents {
+  tx.one<Cents>("""
+    select open.cents
+    from refund task join refund open on open.part_id = task.part_id and open.status = 'open'
+    where task.id = {id}
+    """)
+    else 0
+}
+
+// Records that the money has gone back. Its check may have been sent before the task was replaced,
+// so a canceled task can be paid too, as long as all of it is still owed.
 fn pay_refund(treasurer: Treasurer, edit tx: Tx, id: RefundId, payment: Payment) -> Refund {
   refund = find(edit tx, id)
-  if refund.status != :open {
+  if refund.status == :paid or refund.cents > owed_on_part(edit tx, id) {
     fail error.conflict("That refund is already {refund.status}.", code: "not_open")
   }
 

@@ -2,8 +2,9 @@ import keys
 import tasks
 import server/scenarios { TestClient }
 import ./scene {
-  add_election, created, database_refuses, database_refuses_together, enter_donor, entries,
-  file_through, give, open_refunds, paths_in, pay, refusal, set_limit, test_keys, with_campaign,
+  add_election, created, database_refuses, database_refuses_together, during_long_change, enact,
+  enter_donor, entries, file_through, give, marry, open_refunds, paths_in, pay, propose_merge,
+  reattribute, refusal, set_limit, test_keys, treasurer, with_campaign,
 }
 
 with scenarios
@@ -111,16 +112,90 @@ test "a check that was sent before its task was replaced is recorded, and just t
   })
 }
 
+test "a canceled task can't be paid while less is owed, and can once it's all owed again" {
+  limit = each(1001, 1200)
+  with_campaign(volunteer => {
+    _ = two_gifts(volunteer)
+    set_limit(limit)
+    expect open_refunds() == [(2, 1600 - limit)]
+    expect refusal(pay(1, "2026-05-10")) == "409 not_open"
+
+    set_limit(1000)
+    expect refusal(pay(1, "2026-04-30")) == "400 before_gift"
+    expect refusal(pay(1, "2028-01-20")) == "400 future_date"
+    expect pay(1, "2026-05-10").status() == 200
+    expect open_refunds() == []
+    expect refusal(pay(3, "2026-05-10")) == "409 not_open"
+  })
+}
+
+test "a canceled task can't be paid out of what's owed on another gift" {
+  with_campaign(volunteer => {
+    latest = give(volunteer, two_gifts(volunteer), 900, "2026-06-01")
+    set_limit(1600)
+    expect refusal(pay(1, "2026-06-10")) == "409 not_open"
+    expect database_refuses_together("payment_was_owed", [
+      "update refund set status = 'paid', paid_on = '2026-06-10' where id = 1",
+      "update part set refunded_cents = 600 where gift_id = 2",
+      "update refund set status = 'canceled' where status = 'open'",
+      "insert into refund (part_id, cents) values (3, 300)",
+    ])
+    expect open_refunds() == [(latest, 900)]
+  })
+}
+
+test "a canceled task can't be paid out of the same person's other part of its gift" {
+  with_campaign(volunteer => {
+    (ann, bo) = (enter_donor(volunteer, "Ann"), enter_donor(volunteer, "Bo"))
+    marriage = created(marry(volunteer, ann, bo))
+    gift = give(volunteer, ann, 1600, "2027-01-10")
+    reattribute(volunteer, gift, ann, bo, 600)
+    _ = treasurer().delete("/marriages/{marriage}")
+    enact(propose_merge(volunteer, ann, [bo]))
+
+    expect open_refunds() == [(gift, 600)]
+    expect refusal(pay(1, "2027-01-20")) == "409 not_open"
+    expect pay(2, "2027-01-20").status() == 200
+  })
+}
+
+test "of a task and its replacement that are paid at once, just one is recorded" {
+  with_campaign(volunteer => {
+    _ = give(volunteer, two_gifts(volunteer), 100, "2026-04-01")
+    order = each([1, 2], [2, 1])
+    expect during_long_change(2, i => pay(order[i], "2026-05-10").status()) == [200, 409]
+    expect open_refunds().sum(((_, cents)) => cents) == if order[0] == 1 { 100 } else { 0 }
+  })
+}
+
+test "the database lets a canceled task change only by being paid whole" {
+  with_campaign(volunteer => {
+    _ = two_gifts(volunteer)
+    set_limit(1200)
+    expect database_refuses_together("refund_only_advances", [
+      "update refund set status = 'paid', paid_on = '2026-05-10', cents = 400 where id = 1",
+      "update part set refunded_cents = 400 where gift_id = 2",
+      "update refund set status = 'canceled' where id = 2",
+    ])
+
+    set_limit(1600)
+    expect database_refuses_together("refund_only_advances", [
+      "update refund set status = 'open' where id = 1",
+      "update election set limit_cents = 1000",
+    ])
+  })
+}
+
 test "the database refuses to reopen a refund, or to refund more than was given" {
   with_campaign(volunteer => {
     _ = give(volunteer, enter_donor(volunteer, "Ann"), 1300, "2027-01-10")
     expect database_refuses("one_open_refund", "insert into refund (part_id, cents) values (1, 1)")
 
     _ = pay(1, "2027-01-20")
-    expect database_refuses(
-      "refund_is_closed_once",
+    expect database_refuses_together("refund_only_advances", [
       "update refund set status = 'open', paid_on = null",
-    )
+      "update part set refunded_cents = 0",
+    ])
     expect database_refuses(
       "refunds_fit_part",
       "insert into refund (part_id, cents) values (1, 1001)",
@@ -143,7 +218,7 @@ test "the database won't let a paid refund be erased, repeated or put on another
       "insert into refund (part_id, cents, status, paid_on) values (1, 300, 'paid', '2027-01-21')",
       "update part set refunded_cents = 600",
     ])
-    expect database_refuses_together("only_excess_is_paid", [
+    expect database_refuses_together("payment_was_owed", [
       "insert into refund (part_id, cents) values (1, 1)",
       "update refund set status = 'paid', paid_on = '2027-01-21' where status = 'open'",
       "update part set refunded_cents = 301",
