@@ -1,19 +1,7 @@
 # Notes
 
 ## Open questions about the spec
-- **What does a limit cover?** Taken to be one person's gifts to one election. Each gift names its
-  election, and a new limit applies to the gifts already entered too.
-- **Whose agreement does a reattribution need?** Taken to be that of the spouse who takes the part.
-  Some jurisdictions want both signatures, or set a deadline. Neither is enforced, and an agreement may
-  be dated any time before its gift, too.
-- **What if a refund was paid, and the donor turns out not to have been over the limit?** The money
-  has gone, so the refund stays paid, and the donor may give that much again. After a separation
-  it's shown under its gift's record, even if it was sent to the kept record's address.
-- **Should a change of name need the treasurer?** It doesn't, though it puts a record's gifts in another
-  name and amends the filed reports. The register doesn't keep who made it, and nothing limits how many
-  a volunteer makes, though each adds two lasting entries for every reported line.
-- **Which details must a donor have?** Taken to be an address, an occupation and an employer, however
-  little they give. Missing ones are shown, and block neither a gift nor a report.
+None.
 
 ## Rules that must always hold
 1. The attributed parts of a gift total its amount, to the cent.
@@ -24,18 +12,31 @@
 5. Only the treasurer sets a limit, or approves a merge, a separation or a reattribution.
 6. A filed report never changes.
 7. A filed report, read with its amendment entries, says what the register says today.
-8. A paid refund is final.
+8. A paid refund is final, including who it was paid to.
 9. Each record belongs to one person, whose kept record is the end of its chain of merges.
 10. An account has one token that works. Once that's ended, no change is saved under it, even one that
     was already waiting.
 11. A payment is accepted only for money that's owed on that part at that moment, and lowers the open
     tasks by exactly its amount.
+12. Once a gift is reported, no volunteer alone can put it in another name.
 
 ## Other rules
+- A limit covers one person's gifts to one election, including those already entered.
 - Of two gifts on one day, the one entered last is the later. A moved part keeps its gift's date.
   If a merge gives one person two parts of a gift, the one made last is the later.
 - A gift over the limit is accepted, and gets a refund task.
 - A refund task's amount never changes. It's canceled, and another is opened.
+- A paid refund stays paid, even if the donor turns out not to have been over the limit. They may then
+  give that much again.
+- A refund counts against its gift's record, whoever it was paid to, and a report's line for it names
+  that record's person.
+- A refund's `paid_to` is its person's name and any address when the payment was recorded. One that was
+  paid before the register kept those has none.
+- While a filed report, read with its amendments, has a line for a person, a volunteer who changes the
+  name on any of their records gets 403 `name_is_reported`, and none of the request is saved. Sending
+  exactly the name that the record has is no change.
+- Every donor needs an address, an occupation and an employer. Missing ones block nothing.
+- A correction has no recorded author, and there's no quota on them.
 - A person has the kept record's name and details. One that it lacks comes from the newest of their
   other records that has it.
 - Gifts, pledges and marriages stay on the record that they were entered under, and leave with it.
@@ -44,6 +45,9 @@
   no two may be married to each other.
 - A reattribution needs a recorded marriage, and can't move money that has been refunded. Removing the
   marriage later moves nothing back.
+- Only the spouse who takes a part has to agree, and there's no deadline.
+- An agreement signed more than 60 days before its gift gets 400 `before_gift`. One that's already
+  recorded still counts, whatever its date.
 - A proposal is checked again at approval. If it no longer fits, that gets 409 and it stays pending.
 - A treasurer may approve their own proposal.
 - A gift can't be edited, only voided and entered again, and can't be voided once any of it is refunded.
