@@ -41,7 +41,7 @@ fn set_up(name: Str) -> Customer {
     "select id, merged_into from donor where merged_into is not null",
     "select part.* from part join gift on gift.id = gift_id where part.donor_id <> gift.donor_id",
     "select id from gift where voided_by is not null",
-    "select id from refund where status = 'paid'",
+    "select id, paid_to::text from refund where status = 'paid'",
     "select * from report",
   ]
   Customer {

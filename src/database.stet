@@ -448,5 +448,14 @@ pub Migrations is db.Schema {
         """,
     ),
     db_rules.drop("refund_is_closed_once"),
+    // Earlier payments have none, since nothing kept the details that they were sent to.
+    db.step(
+      "record_payees",
+      """
+        alter table refund
+          add paid_to jsonb,
+          add constraint only_paid_refund_has_payee check (status = 'paid' or paid_to is null)
+        """,
+    ),
   ]
 }

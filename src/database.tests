@@ -4,8 +4,8 @@ import server/scenarios
 import server/test_db
 import ./main
 import ./scene {
-  database_refuses, enter_donor, give, open_refunds, parts_shown, reattribute, test_keys, treasurer,
-  with_campaign, with_token,
+  database_refuses, enter_donor, give, open_refunds, parts_shown, pay, reattribute, set_limit,
+  test_keys, treasurer, with_campaign, with_token,
 }
 
 with scenarios
@@ -45,6 +45,27 @@ test "a register from the first release passes the later rules, and can still be
     expect parts_shown(1) == [(2, 1050), (3, 550)] and open_refunds() == [(1, 50)]
     expect treasurer().get("/reports/1/amendments").int_at("items.size") == 4
   })
+}
+
+test "a refund that an earlier release paid doesn't say who was paid" {
+  payment: Sql = """
+    with paid as (update refund set status = 'paid', paid_on = '2027-02-01', paid_by = 1)
+    update part set refunded_cents = 200 where id = 1
+    """
+  test_db.run(
+    main.main,
+    Migrations.steps[..first_release_steps],
+    inserts: [old_rows, payment],
+    () => {
+      for path in ["/refunds", "/donors/1"] {
+        shown = treasurer().get(path)
+        expect shown.contains("paid_on") and not shown.contains("paid_to")
+      }
+
+      set_limit(900)
+      expect pay(2, "2027-02-02").json_at("paid_to") == `{"name":"Ann"}`
+    },
+  )
 }
 
 test "a token that an earlier release stored for the first treasurer stops working" {

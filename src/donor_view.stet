@@ -5,7 +5,6 @@ import sql { Row }
 import time { Date }
 import server/db { Tx }
 import server/http
-import server/row
 import server/verbs { Verbs }
 import ./access { Login, Reader }
 import ./donors { Donor, Person }
@@ -96,7 +95,7 @@ data View is Json {
 // Any of a person's records leads to the same view.
 fn show_donor(_: Reader, edit tx: Tx, id: DonorId) -> View {
   person_id = donors.find(edit tx, id).person_id
-  person = row.required(tx.find<Person>(donors.people(), person_id))
+  person = donors.person(edit tx, person_id)
   gifts = given_by(edit tx, person_id)
   pledged =
     tx.all<Pledge>("select * from {pledges.rows()} own where person_id = {person_id} order by id")

@@ -61,6 +61,10 @@ pub fn people() -> sql.Rows<Person> {
     """
 }
 
+pub fn person(edit tx: Tx, person_id: DonorId) -> Person {
+  row.required(tx.find<Person>(people(), person_id))
+}
+
 data Search is http.Query { name: Text? = none, missing_details: Bool? = none }
 
 fn list_people(_: Reader, search: Search, paging: Paging) -> Page<Person> {

@@ -9,7 +9,18 @@ pub const election_count = 2
 pub fn january(day: Int) -> Text { "2027-01-{day.zero_pad(2)}" }
 
 pub data Share { gift: Int, election: Int, day: Int, donor: Int, cents: Int }
-pub data Repayment { id: Int, gift: Int, election: Int, day: Int, donor: Int, cents: Int }
+pub data Payee is Json { name: Text, address: Text? }
+
+pub data Repayment {
+  id: Int,
+  gift: Int,
+  election: Int,
+  day: Int,
+  donor: Int,
+  cents: Int,
+  to: Payee,
+}
+
 pub data Pledge { id: Int, donor: Int, election: Int, cents: Int, is_canceled: Bool = false }
 
 // A gift that names a pledge, as it was entered.
@@ -172,7 +183,7 @@ pub fn Model.lines(self, after: Int, through: Int) -> List<Line> {
     totals.get_or_insert((day, election, gift, none, @person(donor)), 0) += cents
   }
 
-  for Repayment { id, gift, election, day, donor, cents } in @repayments {
+  for Repayment { id, gift, election, day, donor, cents, .. } in @repayments {
     totals[(day, election, gift, id, @person(donor))] = -cents
   }
 

@@ -6,8 +6,8 @@ import sql { Row }
 import server/scenarios { Reply, TestClient }
 import server/test_db
 import ./model {
-  Change, Details, Installment, Line, Model, Pledge, Repayment, Share, donor_count, election_count,
-  in_report_order, january,
+  Change, Details, Installment, Line, Model, Payee, Pledge, Repayment, Share, donor_count,
+  election_count, in_report_order, january,
 }
 import ./scene {
   add_election, agree, approve, created, enter_donor, file_through, marry, open_refunds, paths_in,
@@ -213,7 +213,10 @@ fn Run.try_paying(edit self, task: StoredTask) {
   if on_part is some(owed) and cents <= owed.cents and not is_paid {
     expect reply.status() == 200
     expect open_cents() == open_before - cents
-    @model.repayments.push(Repayment { id, gift, election: owed.election, day, donor, cents })
+
+    Details { name, address, .. } = @model.details(@model.person(donor))
+    to = Payee { name, address }
+    @model.repayments.push(Repayment { id, gift, election: owed.election, day, donor, cents, to })
   } else {
     expect refusal(reply) == "409 not_open"
   }
@@ -279,7 +282,17 @@ fn Run.compare(edit self) {
     expect amended_lines(report) == @model.lines(report.after, report.through)
   }
 
+  @compare_payments()
   @compare_view(@any_donor())
+}
+
+fn Run.compare_payments(self) {
+  listed = @volunteer.get("/refunds?status=paid")
+  expected = @model.repayments.sorted_by(paid => paid.id)
+  expect pairs_in(listed, "items", "id", "person_id")
+    == expected.map(paid => (paid.id, @model.person(paid.donor)))
+  expect paths_in(listed, "items").map(at => json.decode<Payee>(listed.json_at("{at}.paid_to")))
+    == expected.map(paid => paid.to)
 }
 
 // Returns two fields of each item in one of the view's lists.

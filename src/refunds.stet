@@ -5,9 +5,11 @@ import sql { Row }
 import time { Date }
 import server/db { Page, Tx }
 import server/http
+import server/row_ids
 import server/verbs { Verbs }
 import ./access { Login, Reader, Treasurer }
 import ./calendar
+import ./donors { Person }
 import ./gifts
 import ./ids { DonorId, ElectionId, GiftId, RefundId }
 import ./recheck
@@ -22,6 +24,10 @@ pub type Status = open | canceled | paid
 pub Status is Json
 pub Status is Row
 
+// A copy of the person's details when the payment was recorded.
+pub data Payee { name: Text, address: Text? }
+pub Payee is Json { is_saved = true }
+
 pub data Refund is Json, Row {
   id: RefundId,
   status: Status,
@@ -32,7 +38,11 @@ pub data Refund is Json, Row {
   opened_at: Moment,
   paid_on: Date?,
   paid_by: Int?,
+  paid_to: json.AsText<Payee>?,
 }
+
+// The payee is part of the refund's own row, so a repeated reply needs no other id for it.
+pub Refund is row_ids.Searchable { skip paid_to }
 
 pub fn rows() -> sql.Rows<Refund> {
   """
@@ -79,9 +89,12 @@ fn pay_refund(treasurer: Treasurer, edit tx: Tx, id: RefundId, payment: Payment)
     fail error.bad_request("paid_on is before the gift was received.", code: "before_gift")
   }
 
+  Person { name, address, .. } = donors.person(edit tx, refund.person_id)
+  payee = Payee { name, address }
   tx.execute("""
     update refund
-    set status = 'paid', paid_on = {payment.paid_on}, paid_by = {treasurer.account_id}
+    set status = 'paid', paid_on = {payment.paid_on}, paid_by = {treasurer.account_id},
+      paid_to = {json.AsText(payee)}
     where id = {id}
     """)
   tx.execute("""

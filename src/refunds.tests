@@ -1,10 +1,11 @@
 import keys
+import sql
 import tasks
 import server/scenarios { TestClient }
 import ./scene {
   add_election, created, database_refuses, database_refuses_together, during_long_change, enact,
   enter_donor, entries, file_through, give, marry, open_refunds, paths_in, pay, propose_merge,
-  reattribute, refusal, set_limit, test_keys, treasurer, with_campaign,
+  propose_separation, reattribute, refusal, set_limit, test_keys, treasurer, with_campaign,
 }
 
 with scenarios
@@ -193,7 +194,7 @@ test "the database refuses to reopen a refund, or to refund more than was given"
 
     _ = pay(1, "2027-01-20")
     expect database_refuses_together("refund_only_advances", [
-      "update refund set status = 'open', paid_on = null",
+      "update refund set status = 'open', paid_on = null, paid_to = null",
       "update part set refunded_cents = 0",
     ])
     expect database_refuses(
@@ -225,5 +226,40 @@ test "the database won't let a paid refund be erased, repeated or put on another
     ])
     expect database_refuses("part_stays_put", "update part set donor_id = 2")
     expect database_refuses("void_gift_has_no_refund", "update gift set voided_by = 1")
+  })
+}
+
+test "a refund shows who was paid, whatever becomes of their records" {
+  with_campaign(volunteer => {
+    ann = created(volunteer.post("/donors", `{"name":"Ann Lee","address":"1 Elm St"}`))
+    anne = created(volunteer.post("/donors", `{"name":"Anne Li","address":"2 Oak St"}`))
+    _ = (give(volunteer, ann, 800, "2026-03-01"), give(volunteer, anne, 800, "2026-05-01"))
+    enact(propose_merge(volunteer, ann, [anne]))
+    expect open_refunds() == [(2, 600)] and not volunteer.get("/refunds").contains("paid_to")
+
+    payee = `{"name":"Ann Lee","address":"1 Elm St"}`
+    retrying = treasurer().with_header("idempotency-key", "k")
+    for _ in 0..2 {
+      expect retrying.post("/refunds/1/pay", `{"paid_on":"2026-05-10"}`).json_at("paid_to") == payee
+    }
+
+    expect volunteer.patch("/donors/{ann}", `{"address":"9 Pine St"}`).status() == 200
+    enact(propose_separation(volunteer, anne, ann))
+    for (path, at) in [("/refunds", "items.0"), ("/donors/2", "refunds.0")] {
+      shown = volunteer.get(path)
+      expect shown.int_at("{at}.person_id") == anne and shown.json_at("{at}.paid_to") == payee
+    }
+  })
+}
+
+test "the database keeps who was paid, and lets no unpaid task name anyone" {
+  with_campaign(volunteer => {
+    _ = two_gifts(volunteer)
+    to_bo: sql.Statement = "update refund set paid_to = jsonb_build_object('name', 'Bo')"
+    expect database_refuses("only_paid_refund_has_payee", to_bo)
+
+    expect pay(1, "2026-05-10").json_at("paid_to") == `{"name":"Ann Lee"}`
+    expect database_refuses("refund_only_advances", to_bo)
+    expect database_refuses("refund_only_advances", "update refund set paid_to = null")
   })
 }
