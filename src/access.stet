@@ -30,13 +30,13 @@ pub Reader is verbs.Caller<Login> {
 }
 
 // Anyone with an account, when it's their turn to write.
-pub check Worker { pub account_id: Int }
+pub check Worker { pub account_id: Int, pub is_treasurer: Bool }
 
 pub Worker is verbs.Caller<Login> {
   checks = ["turn"]
   fn admit(take by: SignedIn<Login>, _given: (), edit tx: Tx) -> Worker {
     take_turn(edit tx, by)
-    Worker { account_id: by.id.account_id }
+    Worker { account_id: by.id.account_id, is_treasurer: by.role == Int(Role.treasurer) }
   }
 }
 

@@ -43,6 +43,11 @@ fn set_up(name: Str) -> Customer {
     "select id from gift where voided_by is not null",
     "select id, paid_to::text from refund where status = 'paid'",
     "select * from report",
+    """
+      select gift_id, name from report_line
+      union
+      select gift_id, name from amendment where gift_id in (select gift_id from report_line)
+      """,
   ]
   Customer {
     people: [treasurer(), volunteer],

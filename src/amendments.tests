@@ -44,7 +44,7 @@ test "every other change to a filed period is amended too" {
 
     _ = pay(1, "2027-01-31")
     reattribute(volunteer, joint, ann, bo, 500)
-    _ = volunteer.patch("/donors/{bo}", `{"name":"Beau"}`)
+    _ = treasurer().patch("/donors/{bo}", `{"name":"Beau"}`)
     _ = treasurer().post("/gifts/{give(volunteer, bo, 25, "2027-01-15")}/void", "")
     expect entries(january) == [
       "paid_refund: add Ann -600",

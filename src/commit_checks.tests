@@ -6,7 +6,7 @@ import server/test_db
 import ./reports { line_columns }
 import ./scene {
   agree, created, database_refuses, database_refuses_together, enact, enter_donor, file_through,
-  give, marry, open_refunds, propose_merge, propose_move, propose_separation, test_keys,
+  give, marry, open_refunds, propose_merge, propose_move, propose_separation, test_keys, treasurer,
   with_campaign,
 }
 
@@ -191,7 +191,7 @@ test "the database refuses an amendment entry that's doubled, or in the wrong re
     ann = enter_donor(volunteer, "Ann")
     _ = give(volunteer, ann, 100, "2027-01-31")
     filed = ["2027-01-31", "2027-02-28"].map(day => created(file_through(day)))
-    _ = volunteer.patch("/donors/{ann}", `{"name":"Anne"}`)
+    _ = treasurer().patch("/donors/{ann}", `{"name":"Anne"}`)
     for report in filed {
       for action in ["remove", "add"] {
         expect database_refuses(report_rule, """

@@ -10,6 +10,7 @@ import server/verbs { Verbs }
 import ./access { Login, Reader, Worker }
 import ./ids { DonorId }
 import ./recheck
+import ./reports
 import ./values { Paging, Words }
 
 pub fn add_routes(edit router: http.Router<Login>) {
@@ -93,9 +94,13 @@ fn add_donor(_: Worker, edit tx: Tx, new: Details) -> Created<Donor> {
     """)))
 }
 
-fn correct_donor(_: Worker, edit tx: Tx, id: DonorId, patch: http.Patch<Details>) -> Donor {
+fn correct_donor(worker: Worker, edit tx: Tx, id: DonorId, patch: http.Patch<Details>) -> Donor {
   Donor { person_id, name, address, occupation, employer, .. } = find(edit tx, id)
   new = patch.applied_to(Details { name, address, occupation, employer })
+  if new.name != name and not worker.is_treasurer and reports.have_line_for(edit tx, person_id) {
+    fail error.forbidden("Only a treasurer may change a reported name.", code: "name_is_reported")
+  }
+
   tx.execute("""
     update donor
     set name = {new.name}, address = {new.address}, occupation = {new.occupation},

@@ -1,6 +1,10 @@
+import json
 import keys
-import server/scenarios
-import ./scene { enter_donor, test_keys, with_campaign }
+import server/scenarios { Reply, TestClient }
+import ./scene {
+  created, during_long_change, enact, enter_donor, entries, file_through, give, marry, new_deputy,
+  propose_merge, propose_separation, reattribute, refusal, test_keys, treasurer, with_campaign,
+}
 
 with scenarios
 with Keys, keys.KeyChecks = test_keys()
@@ -37,5 +41,79 @@ test "donors are found by part of a name, or by lacking a detail" {
     }
 
     expect volunteer.get("/donors?name=%25").int_at("items.size") == 0
+  })
+}
+
+fn rename(by: TestClient, donor: Int, name: Str) -> Reply {
+  by.patch("/donors/{donor}", json.object().put("name", name).finish())
+}
+
+test "once a name is reported only a treasurer may change it, and anyone the other details" {
+  with_campaign(volunteer => {
+    ann = enter_donor(volunteer, "An Lee")
+    _ = give(volunteer, ann, 100, "2026-03-01")
+    expect rename(volunteer, ann, "Ann Lee").status() == 200
+    report = created(file_through("2026-06-30"))
+
+    path = "/donors/{ann}"
+    before = volunteer.get(path).body
+    expect refusal(volunteer.patch(path, `{"name":"Bo Lee","employer":"Acme"}`))
+      == "403 name_is_reported"
+    for name in ["ann lee", "Ann Lee "] { expect rename(volunteer, ann, name).status() == 403 }
+    expect volunteer.get(path).body == before and entries(report) == []
+
+    expect volunteer.patch(path, `{"name":"Ann Lee","employer":"Acme"}`).status() == 200
+    expect entries(report).size == 2
+    expect rename(treasurer(), ann, "Anne Lee").status() == 200
+    expect entries(report).size == 4
+    expect rename(new_deputy(), ann, "Annie Lee").status() == 200
+  })
+}
+
+test "each record of a person keeps its name for just as long as a report has a line for them" {
+  with_campaign(volunteer => {
+    (ann, annie) = (enter_donor(volunteer, "Ann"), enter_donor(volunteer, "Annie"))
+    cy = enter_donor(volunteer, "Cy")
+    gift = give(volunteer, ann, 100, "2026-03-01")
+    _ = give(volunteer, cy, 100, "2026-07-01")
+    _ = created(file_through("2026-06-30"))
+    enact(propose_merge(volunteer, ann, [annie]))
+
+    expect refusal(rename(volunteer, annie, "Ann")) == "403 name_is_reported"
+    expect rename(volunteer, annie, "Annie").status() == 200
+    expect rename(volunteer, cy, "Cyrus").status() == 200
+
+    expect treasurer().post("/gifts/{gift}/void", "").status() == 200
+    expect rename(volunteer, ann, "Anne").status() == 200
+  })
+}
+
+test "a line that an amendment adds counts as reported, and one that it removes doesn't" {
+  with_campaign(volunteer => {
+    (ann, bo) = (enter_donor(volunteer, "Ann"), enter_donor(volunteer, "Bo"))
+    _ = (created(marry(volunteer, ann, bo)), created(file_through("2026-06-30")))
+    gift = give(volunteer, ann, 100, "2026-06-30")
+    expect [ann, bo].map(donor => rename(volunteer, donor, "Cy").status()) == [403, 200]
+
+    reattribute(volunteer, gift, ann, bo, 100)
+    expect [ann, bo].map(donor => rename(volunteer, donor, "Di").status()) == [200, 403]
+  })
+}
+
+test "a volunteer's change of name that waits behind a report is refused" {
+  filer = each(0, 1)
+  with_campaign(volunteer => {
+    ann = enter_donor(volunteer, "Ann")
+    _ = give(volunteer, ann, 100, "2026-03-01")
+    statuses = during_long_change(2, i => {
+      if i == filer {
+        file_through("2026-06-30").status()
+      } else {
+        rename(volunteer, ann, "Bo").status()
+      }
+    })
+
+    expect statuses == if filer == 0 { [201, 403] } else { [200, 201] }
+    expect entries(1) == []
   })
 }

@@ -18,6 +18,8 @@
 //   to them.
 // - A filed report is out of date and no amendment says so. `recheck.people` compares the two, and
 //   records the difference. The database refuses to commit while any is left.
+// - A volunteer puts a reported gift in another name. Only `correct_donor` changes a name, and it
+//   refuses. Merges, separations and reattributions all need a treasurer.
 // - Two changes each miss what the other did. A route that writes has to take a `Worker` or a
 //   `Treasurer`, and admitting either takes the register's one lock.
 // - A change is saved under a token that has been ended. Admitting either of those looks the token

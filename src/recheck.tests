@@ -82,12 +82,27 @@ fn Run.any_detail(edit self) -> Text? {
 
 fn Run.correct_details(edit self) {
   donor = @any_donor()
-  name = "Name {@between(1, 99)}"
+  is_volunteer = @between(1, 3) > 1
+  name: Text = if @between(1, 3) == 1 {
+    @model.records[donor].name
+  } else {
+    "Name {@between(1, 99)}"
+  }
+
   (address, occupation, employer) = (@any_detail(), @any_detail(), @any_detail())
   body = json.object().put("name", name).put("address", address).put("occupation", occupation)
-  expect @volunteer.patch("/donors/{donor}", body.put("employer", employer).finish()).status()
-    == 200
-  @model.records[donor] = Details { name, address, occupation, employer }
+  sender = if is_volunteer { @volunteer } else { treasurer() }
+  reply = sender.patch("/donors/{donor}", body.put("employer", employer).finish())
+  if is_volunteer and name != @model.records[donor].name and @is_reported(@model.person(donor)) {
+    expect refusal(reply) == "403 name_is_reported"
+  } else {
+    expect reply.status() == 200
+    @model.records[donor] = Details { name, address, occupation, employer }
+  }
+}
+
+fn Run.is_reported(self, person: Int) -> Bool {
+  @filed.any(report => amended_lines(report).any(line => line.person_id == person))
 }
 
 fn Run.marry_two(edit self) {

@@ -75,6 +75,15 @@ pub fn current_lines() -> sql.Rows<Line> {
     """
 }
 
+// The filed reports, read with their amendments, always have just the current lines of their days.
+pub fn have_line_for(edit tx: Tx, person_id: DonorId) -> Bool {
+  row.required(tx.one<Bool>("""
+    select exists (
+      select 1 from {current_lines()} line
+      where line.person_id = {person_id} and line.dated <= (select max(through) from report))
+    """))
+}
+
 pub fn find(edit tx: Tx, id: ReportId) -> Report {
   error.found(tx.one<Report>("select * from report where id = {id}"))
 }

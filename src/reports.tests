@@ -3,7 +3,7 @@ import tasks
 import server/scenarios
 import ./scene {
   created, database_refuses, enact, enter_donor, file_through, give, pay, propose_merge, refusal,
-  test_keys, with_campaign,
+  test_keys, treasurer, with_campaign,
 }
 
 with scenarios
@@ -47,7 +47,7 @@ test "a filed report reads the same after the register changes, and the database
     paths = ["/reports/1", "/reports/1/lines"]
     as_filed = paths.map(path => volunteer.get(path).body)
 
-    _ = volunteer.patch("/donors/{annie}", `{"name":"Anne"}`)
+    expect treasurer().patch("/donors/{annie}", `{"name":"Anne"}`).status() == 200
     _ = give(volunteer, ann, 200, "2027-01-11")
     enact(propose_merge(volunteer, ann, [annie]))
 
