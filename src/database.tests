@@ -4,8 +4,8 @@ import server/scenarios
 import server/test_db
 import ./main
 import ./scene {
-  database_refuses, enter_donor, give, open_refunds, parts_shown, pay, reattribute, set_limit,
-  test_keys, treasurer, with_campaign, with_token,
+  approve, database_refuses, enter_donor, give, open_refunds, parts_shown, pay, reattribute,
+  set_limit, test_keys, treasurer, with_campaign, with_token,
 }
 
 with scenarios
@@ -66,6 +66,19 @@ test "a refund that an earlier release paid doesn't say who was paid" {
       expect pay(2, "2027-02-02").json_at("paid_to") == `{"name":"Ann"}`
     },
   )
+}
+
+test "an agreement that an earlier release recorded still counts, whatever its date" {
+  agreed: Sql = """
+    insert into proposal (proposed_by, change, agreement)
+    select 1, change, agreement || jsonb_build_object('signed_on', '1999-01-01')
+    from proposal where id = 2
+    """
+  old_steps = Migrations.steps[..first_release_steps]
+  test_db.run(main.main, old_steps, inserts: [old_rows, agreed], () => {
+    expect approve(3).status() == 200
+    expect parts_shown(1) == [(2, 800), (3, 800)]
+  })
 }
 
 test "a token that an earlier release stored for the first treasurer stops working" {

@@ -106,6 +106,7 @@ fn record_agreement(worker: Worker, edit tx: Tx, id: ProposalId, new: NewAgreeme
     fail error.conflict("An agreement is already recorded.", code: "already_agreed")
   }
 
+  reattribution.verify_signed_on(edit tx, signed_on)
   agreement = Agreement { signed_by, signed_on, document, recorded_by: worker.account_id }
 
   tx.execute("update proposal set agreement = {json.AsText(agreement)} where id = {id}")

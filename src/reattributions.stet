@@ -1,5 +1,6 @@
 // Moving part of a gift from the donor who was credited with it to their spouse.
 import error
+import time { Date }
 import server/db { Tx }
 import ./donors
 import ./gifts
@@ -26,6 +27,18 @@ pub fn Reattribution.verify(self, edit tx: Tx) {
 
   if not gifts.parts_of(edit tx, gift.id).any(part => part.can_give(@move())) {
     fail error_for(:more_than_held)
+  }
+}
+
+const max_days_signed_ahead = 60
+
+pub fn Reattribution.verify_signed_on(self, edit tx: Tx, signed_on: Date) {
+  received_on = gifts.find(edit tx, @gift_id).received_on
+  if received_on.day_number() - signed_on.day_number() > max_days_signed_ahead {
+    fail error.bad_request(
+      "signed_on is more than {max_days_signed_ahead} days before the gift was received.",
+      code: "before_gift",
+    )
   }
 }
 

@@ -37,6 +37,23 @@ test "part of a gift moves only once the spouse's agreement is recorded" {
   })
 }
 
+test "an agreement may be signed up to 60 days before its gift, or any time after" {
+  in_time = each("2026-03-02", "2026-05-01", "2027-03-01")
+  with_campaign(volunteer => {
+    (ann, bo) = (enter_donor(volunteer, "Ann"), enter_donor(volunteer, "Bo"))
+    _ = created(marry(volunteer, ann, bo))
+    gift = give(volunteer, ann, 1500, "2026-05-01")
+    proposal = created(propose_move(volunteer, gift, ann, bo, 500))
+    for too_early in ["0001-01-01", "1999-05-01", "2026-03-01"] {
+      expect refusal(agree(volunteer, proposal, bo, too_early)) == "400 before_gift"
+    }
+
+    expect refusal(approve(proposal)) == "409 needs_agreement"
+    expect agree(volunteer, proposal, bo, in_time).text_at("agreement.signed_on") == in_time
+    expect approve(proposal).status() == 200
+  })
+}
+
 test "a moved part keeps its date, so it can push the spouse's later gift over the limit" {
   with_campaign(volunteer => {
     (ann, bo, gift) = joint_gift(volunteer)
