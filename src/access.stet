@@ -29,6 +29,17 @@ pub Reader is verbs.Caller<Login> {
   }
 }
 
+// A treasurer, on a route that saves nothing.
+pub check ReadingTreasurer { staff: Staff<Login> }
+
+pub ReadingTreasurer is verbs.Caller<Login> {
+  checks = []
+  may_write = false
+  fn admit(take by: Staff<Login>, _given: (), edit _tx: verbs.NoDatabase) -> ReadingTreasurer {
+    ReadingTreasurer { staff: by }
+  }
+}
+
 // Anyone with an account, when it's their turn to write.
 pub check Worker { pub account_id: Int, pub is_treasurer: Bool }
 
@@ -101,4 +112,8 @@ Accounts is tables.OfMember {
 
 pub fn accounts(treasurer: Treasurer) -> sql.Writable<Accounts, sql.Everyone> {
   Accounts.whole().for_staff(treasurer.staff)
+}
+
+pub fn readable_accounts(treasurer: ReadingTreasurer) -> sql.Rows<Accounts> {
+  Accounts.whole().for_staff(treasurer.staff).read_only()
 }

@@ -1,20 +1,31 @@
-// The treasurer adds accounts, and hands out their tokens.
+// The treasurer adds and lists accounts, and hands out their tokens.
 import error
 import json { Json }
 import sql { Row }
 import server/auth
-import server/db { Tx }
+import server/db { Page, Tx }
 import server/http { Created }
 import server/row
 import server/verbs { Verbs }
-import ./access { Login, Role, Treasurer }
-import ./values { Words }
+import ./access { Login, ReadingTreasurer, Role, Treasurer }
+import ./values { Paging, Words }
 
 pub fn add_routes(edit router: http.Router<Login>) {
+  router.read("GET /accounts", list_accounts)
   router.change("POST /accounts", add_account)
 
   // A token is never stored, so a retry can't be sent the same one. It gets a new one.
   router.change("POST /accounts/:id/token", replace_token, key: :ignored)
+}
+
+data Account is Json, Row { id: Int, name: Text, role: Role, has_token: Bool }
+
+fn list_accounts(treasurer: ReadingTreasurer, paging: Paging) -> Page<Account> {
+  rows: sql.Rows<Account> = """
+    select id, name, role, (id = {access.admin_id} or token_hash is not null) as has_token
+    from {access.readable_accounts(treasurer)}
+    """
+  db.page<Account>(rows, "id", paging.page())
 }
 
 data NewAccount is Json { name: Words, role: Role }

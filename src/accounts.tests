@@ -1,6 +1,13 @@
 import keys
+import server/db { Schema }
 import server/scenarios { TestClient, anonymous }
-import ./scene { during_long_change, new_deputy, test_keys, treasurer, with_campaign, with_token }
+import server/test_db
+import ./database
+import ./main
+import ./scene {
+  created, during_long_change, new_account, new_deputy, test_keys, treasurer, with_campaign,
+  with_token,
+}
 
 with scenarios
 with Keys, keys.KeyChecks = test_keys()
@@ -13,6 +20,29 @@ test "only the treasurer hands out tokens, and a new token ends the last one" {
     expect volunteer.post("/accounts/1/token", "").status() == 403
     expect treasurer().post("/accounts/2/token", "").status() == 201
     expect volunteer.get("/elections").status() == 401
+  })
+}
+
+test "any treasurer, and nobody else, sees every account and whether it has a token" {
+  test_db.run(main.main, database.Migrations.steps, () => {
+    dee = new_account(treasurer(), "Dee", "treasurer")
+    val = new_account(dee, "Val", "volunteer")
+    _ = created(dee.post("/accounts", `{"name":"Spare","role":"treasurer"}`))
+
+    expected = [
+      `{"id":1,"name":"treasurer","role":"treasurer","has_token":true}`,
+      `{"id":2,"name":"Dee","role":"treasurer","has_token":true}`,
+      `{"id":3,"name":"Val","role":"volunteer","has_token":true}`,
+      `{"id":4,"name":"Spare","role":"treasurer","has_token":false}`,
+    ]
+    for caller in [treasurer(), dee] {
+      expect caller.get("/accounts").json_at("items") == "[{expected.join(",")}]"
+    }
+
+    next = dee.get("/accounts?limit=3").text_at("next")
+    expect dee.get("/accounts?after={next}").json_at("items") == "[{expected[3]}]"
+    expect val.get("/accounts").status() == 403
+    expect anonymous().get("/accounts").status() == 401
   })
 }
 

@@ -2,7 +2,8 @@
 // database.
 //
 // What must never happen, and what stops it:
-// - A volunteer does the treasurer's work. Each such handler takes a `Treasurer`.
+// - A volunteer does the treasurer's work. Each such handler takes a `Treasurer`, or a
+//   `ReadingTreasurer` if it saves nothing.
 // - A gift's parts don't total its amount. `parts.after` is proved to keep the total, and the
 //   database refuses to commit any other.
 // - An excess has no refund task, or has one on the wrong gift. `limits.assess` is proved, and each

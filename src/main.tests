@@ -62,6 +62,7 @@ test "no read waits for a change, whoever's changes are waiting, and each of tho
       } else {
         asked_at = Clock.monotonic()
         expect tasks.map(reads, path => volunteer.get(path).status()).all(status => status == 200)
+        expect treasurer().get("/accounts").status() == 200
         expect Clock.monotonic() - asked_at < 2s
       }
     })

@@ -23,13 +23,13 @@ pub fn with_token(name: Str, token: Str) -> TestClient {
 
 pub fn treasurer() -> TestClient { with_token("treasurer", admin_token) }
 
-pub fn new_volunteer(name: Str) -> TestClient { new_account(name, "volunteer") }
-pub fn new_deputy() -> TestClient { new_account("Deputy", "treasurer") }
+pub fn new_volunteer(name: Str) -> TestClient { new_account(treasurer(), name, "volunteer") }
+pub fn new_deputy() -> TestClient { new_account(treasurer(), "Deputy", "treasurer") }
 
-fn new_account(name: Str, role: Str) -> TestClient {
+pub fn new_account(by: TestClient, name: Str, role: Str) -> TestClient {
   body = json.object().put("name", name).put("role", role).finish()
-  id = created(treasurer().post("/accounts", body))
-  with_token(name, treasurer().post("/accounts/{id}/token", "").text_at("token"))
+  id = created(by.post("/accounts", body))
+  with_token(name, by.post("/accounts/{id}/token", "").text_at("token"))
 }
 
 // The scene gets a volunteer, whose account is 2. Election 1 has a limit of 1,000 cents.
