@@ -58,6 +58,18 @@ pub fn assess(holdings: [Holding], limit: Cents) -> List<Assessed> {
   assessed
 }
 
+// Paying back any of a part's excess, and not only all of it, leaves exactly that much less to pay.
+pub proof fn payment_lowers_excess(holdings: [Holding], limit: Cents, at: Int, paid: Cents) {
+  require 0 <= at < holdings.size
+  require any each in assess(holdings, limit) {
+    each.holding == holdings[at] and paid <= each.excess
+  }
+
+  spec rest = Holding { ..holdings[at], cents: holdings[at].cents - paid }
+  claim assess(holdings.without(at) + [rest], limit).sum(each => each.excess)
+    == assess(holdings, limit).sum(each => each.excess) - paid
+}
+
 // How much more a person may give, when the campaign already holds `held` of theirs.
 pub fn allowance(held: Int, limit: Cents) -> Int {
   claim result >= 0
