@@ -68,7 +68,12 @@ def run_campaign():
     late = {"donor_id": heavy, "election_id": election, "received_on": "2024-01-20", "cents": 1}
     assert entries_made("/gifts", late) == 1
     [task] = call(f"/donors/{heavy}")["refunds"]
+    for limit in [GIFTS + 1, GIFTS]:  # This cancels the task, and opens another like it.
+        call(f"/elections/{election}/limit", {"limit_cents": limit}, method="PUT")
     assert entries_made(f"/refunds/{task['id']}/pay", {"paid_on": "2024-01-21"}) == 1
+    [paid] = call(f"/donors/{heavy}")["refunds"]
+    assert paid["id"] == task["id"]
+    assert paid["paid_to"] == {"name": "𠮟" * 300, "address": LONGEST["address"]}
     assert entries_made("/gifts/1/void", method="POST") == 1
 
     call("/marriages", {"donor_id": heavy, "spouse_id": other})
