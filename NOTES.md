@@ -49,6 +49,7 @@ None.
 - An agreement signed more than 60 days before its gift gets 400 `before_gift`. One that's already
   recorded still counts, whatever its date.
 - A proposal is checked again at approval. If it no longer fits, that gets 409 and it stays pending.
+- A proposal names records, so it goes ahead under the names that they have when it's approved.
 - A treasurer may approve their own proposal.
 - A gift can't be edited, only voided and entered again, and can't be voided once any of it is refunded.
 - A pledge uses none of the allowance. A gift that names it pays it by the gift's whole amount, whatever
@@ -59,3 +60,4 @@ None.
   or payments that are dated in its period.
 - No date but a pledge's may be in the future. A day counts once it has begun in any time zone.
 - An amount is at most $1,000,000,000, a text 300 characters, and a request's body 64 KiB.
+- A change may get 503 behind a long one, and merging a person of 1,000 records may take seconds.
