@@ -19,6 +19,10 @@ None.
 11. A payment is accepted only for money that's owed on that part at that moment, and lowers the open
     tasks by exactly its amount.
 12. Once a gift is reported, no volunteer alone can put it in another name.
+13. While two records are recorded as different, no series of merges makes them one person.
+14. Every matching pair of people that could be merged is listed exactly once, and no other.
+15. A listed or previewed excess is exactly what approving at that moment would produce, and looking
+    changes nothing.
 
 ## Other rules
 - A limit covers one person's gifts to one election, including those already entered.
@@ -39,10 +43,27 @@ None.
 - A correction has no recorded author, and there's no quota on them.
 - A person has the kept record's name and details. One that it lacks comes from the newest of their
   other records that has it.
-- Gifts, pledges and marriages stay on the record that they were entered under, and leave with it.
-- A separation undoes one merge, so the record takes along those that had been merged into it.
+- Gifts, pledges, marriages and distinctions stay on the record that they were entered under, and leave
+  with it.
+- A separation undoes one merge, so the record takes along those that had been merged into it. It
+  records no distinction.
 - A merge joins up to 100 duplicates to the kept record. None may be merged into another already, and
-  no two may be married to each other.
+  no two may be married to each other or recorded as different. That last gets 409 `distinct`, unless
+  another refusal applies.
+- Spouses may also be recorded as different. Merges can leave two people with several distinctions, and
+  each has to be removed before they can be merged.
+- A text's words are its runs of letters and digits, in any script, ignoring case, accents and the
+  apostrophes ' and ’. So ø counts as o and ß as ss, but a vowel sign of Hindi or Thai is part of its word.
+- In a name, the words before the first comma move to the end, and mr, mrs, ms, dr, jr and sr are dropped.
+  A name with no word left matches nothing, and one with a single word has it as both first and last.
+- In an address, street, avenue and road count as st, ave and rd. One without words counts as missing.
+- Two records can match if their own names' last words are equal, and one's first word equals or begins
+  the other's. It's `strong` if both have an address with the same words in order, and otherwise `weak` if
+  the first words are equal or either address is missing. People have the best match of any of their records.
+- A search by name finds a person if the query is part of one record's name, or has words that each begin
+  a word of that one name, titles included.
+- Each page of duplicates is as of its own moment, so a pair whose match or new excess changes between
+  two pages may be on both or on neither.
 - A reattribution needs a recorded marriage, and can't move money that has been refunded. Removing the
   marriage later moves nothing back.
 - Only the spouse who takes a part has to agree, and there's no deadline.
