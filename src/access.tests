@@ -4,9 +4,9 @@ import server/request_search
 import server/scenarios
 import server/test_db
 import ./scene {
-  add_election, agree, created, enact, enter_donor, file_through, give, marry, new_volunteer, pay,
-  promise, propose_merge, propose_move, propose_separation, reattribute, set_limit, test_keys,
-  treasurer, with_campaign,
+  add_election, agree, created, distinguish, enact, enter_donor, file_through, give, marry,
+  new_volunteer, pay, promise, propose_merge, propose_move, propose_separation, reattribute,
+  set_limit, test_keys, treasurer, with_campaign,
 }
 
 with scenarios
@@ -21,6 +21,7 @@ fn set_up(name: Str) -> Customer {
     first => enter_donor(volunteer, "{first} {name}")
   ) else panic("there are five")
   _ = created(marry(volunteer, ann, bo))
+  _ = created(distinguish(treasurer(), lee, bo))
   _ = promise(volunteer, ann, 500, election)
   joint = give(volunteer, ann, 1600, "2027-01-10", election)
   _ = give(volunteer, annie, 400, "2027-01-20", election)
@@ -43,6 +44,7 @@ fn set_up(name: Str) -> Customer {
     "select id from gift where voided_by is not null",
     "select id, paid_to::text from refund where status = 'paid'",
     "select * from report",
+    "select * from distinction",
     """
       select gift_id, name from report_line
       union

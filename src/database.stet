@@ -13,7 +13,7 @@ pub type Migrations {}
 pub Migrations is db.Schema {
   plain = tables.plain([
     "election", "donor", "gift", "part", "refund", "proposal", "marriage", "pledge", "report",
-    "report_line", "amendment", "writing_turn",
+    "report_line", "amendment", "writing_turn", "distinction",
   ])
 
   steps = [
@@ -455,6 +455,26 @@ pub Migrations is db.Schema {
         alter table refund
           add paid_to jsonb,
           add constraint only_paid_refund_has_payee check (status = 'paid' or paid_to is null)
+        """,
+    ),
+    db.step(
+      "create_distinction",
+      """
+        create table distinction (
+          id bigserial primary key,
+          donor_id bigint not null references donor,
+          other_id bigint not null references donor check (other_id <> donor_id),
+          reason text not null);
+        create index on distinction (donor_id);
+        create index on distinction (other_id)
+        """,
+    ),
+    db_rules.always(
+      "distinct_records_are_two_people",
+      "distinction",
+      """
+        (select person_id from donor where donor.id = distinction.donor_id)
+          <> (select person_id from donor where donor.id = distinction.other_id)
         """,
     ),
   ]

@@ -7,6 +7,7 @@ import server/db { Tx }
 import server/http
 import server/verbs { Verbs }
 import ./access { Login, Reader }
+import ./distinctions { OtherPerson }
 import ./donors { Donor, Person }
 import ./elections { Election }
 import ./ids { DonorId, ElectionId, GiftId }
@@ -90,6 +91,7 @@ data View is Json {
   refunds: List<Refund>,
   records: List<Donor>,
   spouses: List<Spouse>,
+  distinct_from: List<OtherPerson>,
 }
 
 // Any of a person's records leads to the same view.
@@ -112,5 +114,6 @@ fn show_donor(_: Reader, edit tx: Tx, id: DonorId) -> View {
       """),
     records: tx.all<Donor>("select * from donor where person_id = {person_id} order by id"),
     spouses: marriages.spouses_of(edit tx, [person_id]),
+    distinct_from: distinctions.distinct_from(edit tx, [person_id]),
   }
 }

@@ -64,3 +64,12 @@ pub Reports is row_ids.Table {
   Key = Int
   fn column() -> row_ids.Column { Reports.whole().ids_in("id") }
 }
+
+pub type DistinctionId = Id<Distinctions>
+pub type Distinctions {}
+Distinctions is tables.Shared { name = "distinction" }
+
+pub Distinctions is row_ids.Table {
+  Key = Int
+  fn column() -> row_ids.Column { Distinctions.whole().ids_in("id") }
+}

@@ -15,6 +15,8 @@
 //   database holds each part to what agreed and approved proposals have moved.
 // - A record is counted with the wrong person. The database refuses a link that wasn't approved, a
 //   loop, and a kept record that isn't the end of its chain.
+// - Two records that are recorded as different become one person. `Merge.verify` refuses, and so
+//   does the database.
 // - A filed report changes. Its lines are copies, and the database refuses to update, delete or add
 //   to them.
 // - A filed report is out of date and no amendment says so. `recheck.people` compares the two, and
@@ -37,6 +39,7 @@ import ./access { Login, Role }
 import ./accounts
 import ./amendments
 import ./database
+import ./distinctions
 import ./donor_view
 import ./donors
 import ./elections
@@ -57,6 +60,7 @@ fn add_routes(edit router: http.Router<Login>) {
   refunds.add_routes(edit router)
   proposals.add_routes(edit router)
   marriages.add_routes(edit router)
+  distinctions.add_routes(edit router)
   pledges.add_routes(edit router)
   donor_view.add_routes(edit router)
   reports.add_routes(edit router)

@@ -2,6 +2,7 @@
 // and nothing that was entered under them, so a separation undoes a merge exactly.
 import error
 import server/db { Tx }
+import ./distinctions
 import ./donors
 import ./ids { DonorId }
 import ./marriages
@@ -23,6 +24,10 @@ pub fn Merge.verify(self, edit tx: Tx) {
 
   if marriages.has_couple(edit tx, everyone) {
     fail error.conflict("Two of those donors are married to each other.", code: "married")
+  }
+
+  if distinctions.has_distinct_pair(edit tx, everyone) {
+    fail error.conflict("Two of those donors are recorded as different.", code: "distinct")
   }
 }
 

@@ -57,6 +57,7 @@ pub data Model {
   records: Map<Int, Details> = Map(),
   merged_into: Map<Int, Int> = Map(),
   marriages: Map<Int, (Int, Int)> = Map(),
+  distinctions: Map<Int, (Int, Int)> = Map(),
   shares: List<Share> = [],
   repayments: List<Repayment> = [],
   pledges: List<Pledge> = [],
@@ -77,15 +78,22 @@ pub fn Model.details(self, person: Int) -> Details {
   details
 }
 
-// Returns each of the person's marriages, with the spouse.
-pub fn Model.spouses(self, person: Int) -> List<(Int, Int)> {
-  var spouses = List<(Int, Int)>()
-  for id, (one, other) in @marriages {
-    if @person(one) == person { spouses.push((id, @person(other))) }
-    if @person(other) == person { spouses.push((id, @person(one))) }
+// Returns each of the person's marriages or distinctions, with the other person.
+fn Model.others(self, ties: Map<Int, (Int, Int)>, person: Int) -> List<(Int, Int)> {
+  var others = List<(Int, Int)>()
+  for id, (one, other) in ties {
+    if @person(one) == person { others.push((id, @person(other))) }
+    if @person(other) == person { others.push((id, @person(one))) }
   }
 
-  spouses.sorted()
+  others.sorted()
+}
+
+pub fn Model.spouses(self, person: Int) -> List<(Int, Int)> { @others(@marriages, person) }
+pub fn Model.distinct_from(self, person: Int) -> List<(Int, Int)> { @others(@distinctions, person) }
+
+pub fn Model.are_distinct(self, one: Int, other: Int) -> Bool {
+  @distinct_from(@person(one)).any(((_, person)) => person == @person(other))
 }
 
 pub fn Model.are_married(self, one: Int, other: Int) -> Bool {
@@ -110,6 +118,7 @@ pub fn Model.conflict(self, change: Change) -> Literal? {
       everyone = duplicates + [keep]
       if everyone.any(donor => @merged_into.has(donor)) { return "already_merged" }
       if everyone.any(one => everyone.any(other => @are_married(one, other))) { return "married" }
+      if everyone.any(one => everyone.any(other => @are_distinct(one, other))) { return "distinct" }
     }
     :separation(donor, from) => if @merged_into.get(donor) != from { return "not_merged" }
     :move(gift, from, to, cents) => {

@@ -10,9 +10,9 @@ import ./model {
   election_count, in_report_order, january,
 }
 import ./scene {
-  add_election, agree, approve, created, enter_donor, file_through, marry, open_refunds, paths_in,
-  pay, promise, propose_merge, propose_move, propose_separation, refusal, send_gift, set_limit,
-  test_keys, treasurer, with_campaign,
+  add_election, agree, approve, created, distinguish, enter_donor, file_through, marry,
+  open_refunds, paths_in, pay, promise, propose_merge, propose_move, propose_separation, refusal,
+  send_gift, set_limit, test_keys, treasurer, with_campaign,
 }
 
 with scenarios
@@ -121,6 +121,24 @@ fn Run.remove_marriage(edit self) {
   id = @rng.choice(@model.marriages.keys()) else return
   expect treasurer().delete("/marriages/{id}").status() == 204
   _ = @model.marriages.swap_remove(id)
+}
+
+fn Run.distinguish_two(edit self) {
+  (one, other) = (@any_donor(), @any_donor())
+  reply = distinguish(treasurer(), one, other)
+  if @model.person(one) == @model.person(other) {
+    expect refusal(reply) == "409 same_person"
+  } else if @model.are_distinct(one, other) {
+    expect refusal(reply) == "409 distinct"
+  } else {
+    @model.distinctions[created(reply)] = (one, other)
+  }
+}
+
+fn Run.remove_distinction(edit self) {
+  id = @rng.choice(@model.distinctions.keys()) else return
+  expect treasurer().delete("/distinctions/{id}").status() == 204
+  _ = @model.distinctions.swap_remove(id)
 }
 
 fn Run.merge_some(edit self) {
@@ -320,6 +338,8 @@ fn Run.compare_view(self, donor: Int) {
   details = @model.details(person)
   expect view.int_at("id") == person and json.decode<Details>(view.body) == details
   expect pairs_in(view, "spouses", "marriage_id", "person_id") == @model.spouses(person)
+  expect pairs_in(view, "distinct_from", "distinction_id", "person_id")
+    == @model.distinct_from(person)
 
   missing = json.decode<List<Text>>(view.json_at("missing_details"))
   expect missing.has("address") == (details.address is none)
@@ -413,6 +433,37 @@ test "however tasks were replaced, a check is recorded exactly if its money is s
     for task in sent {
       run.try_paying(task)
       run.compare()
+    }
+  })
+}
+
+test "as people are merged, separated and told apart, the register agrees with the plain model" {
+  set_time_limit(5m)
+  seed = each(1..=8)
+  with_campaign(volunteer => {
+    var run = start_run(volunteer, seed)
+    for _ in 0..100 {
+      match run.between(1, 28) {
+        1..=4 => run.give_unpledged()
+        5..=8 => run.merge_some()
+        9..=12 => run.separate_one()
+        13..=14 => run.move_part()
+        15..=16 => run.take_up_proposal()
+        17 => run.pay_oldest_task()
+        18 => run.void_gift()
+        19 => run.change_limit()
+        20..=22 => run.correct_details()
+        23 => run.marry_two()
+        24 => run.remove_marriage()
+        25..=26 => run.distinguish_two()
+        else => run.remove_distinction()
+      }
+
+      run.compare()
+      for _, (one, other) in run.model.distinctions {
+        expect volunteer.get("/donors/{one}").int_at("id")
+          != volunteer.get("/donors/{other}").int_at("id")
+      }
     }
   })
 }

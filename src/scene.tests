@@ -153,6 +153,11 @@ pub fn marry(by: TestClient, donor: Int, spouse: Int) -> Reply {
   by.post("/marriages", json.object().put("donor_id", donor).put("spouse_id", spouse).finish())
 }
 
+pub fn distinguish(by: TestClient, donor: Int, other: Int, reason: Str = "Namesakes") -> Reply {
+  body = json.object().put("donor_id", donor).put("other_id", other)
+  by.post("/distinctions", body.put("reason", reason).finish())
+}
+
 pub fn propose_move(by: TestClient, gift: Int, from: Int, to: Int, cents: Int) -> Reply {
   body = json.object().put("kind", "reattribution").put("gift_id", gift).put("cents", cents)
   by.post("/proposals", body.put("from_id", from).put("to_id", to).finish())
