@@ -12,9 +12,10 @@ import ./ids { DonorId }
 import ./recheck
 import ./reports
 import ./values { Paging, Words }
+import ./words { each_begins_a_word, words_of }
 
 pub fn add_routes(edit router: http.Router<Login>) {
-  router.read("GET /donors", list_people)
+  router.query("GET /donors", list_people)
   router.change("POST /donors", add_donor)
   router.change("PATCH /donors/:id", correct_donor)
 }
@@ -68,13 +69,40 @@ pub fn person(edit tx: Tx, person_id: DonorId) -> Person {
 
 data Search is http.Query { name: Text? = none, missing_details: Bool? = none }
 
-fn list_people(_: Reader, search: Search, paging: Paging) -> Page<Person> {
+data Named is Row { id: DonorId, name: Text }
+
+// Returns the records whose names have a word that begins with each of the query's.
+fn found_by_words(edit tx: Tx, request: http.Request, query: Str) -> List<DonorId> {
+  wanted = Set.of(words_of(query)).keys()
+  if wanted.is_empty() { return [] }
+
+  // Postgres's idea of a letter depends on its locale, so it only rules out names that are ASCII.
+  patterns: List<Text> = wanted.map(word => "%{db.escape_like(word)}%")
+  candidates = tx.all<Named>("""
+    select id, name from donor
+    where octet_length(name) > length(name)
+      or lower(replace(name, '''', '') collate "C") like all({patterns}::text[])
+    """)
+  request.compute(() => {
+    candidates.filter(record => each_begins_a_word(wanted, record.name)).map(record => record.id)
+  })
+}
+
+fn list_people(
+  _: Reader,
+  edit tx: Tx,
+  request: http.Request,
+  search: Search,
+  paging: Paging,
+) -> Page<Person> {
   var rows = people()
   if search.name is some(name) {
+    by_words = found_by_words(edit tx, request, name)
     rows = rows.where("""
       id in (
         select named.person_id from donor named
-        where named.name ilike '%' || {db.escape_like(name)} || '%')
+        where named.name ilike '%' || {db.escape_like(name)} || '%'
+          or named.id in (select unnest({by_words}::bigint[])))
       """)
   }
 
@@ -82,7 +110,7 @@ fn list_people(_: Reader, search: Search, paging: Paging) -> Page<Person> {
     rows = rows.where("(address is null or occupation is null or employer is null) = {is_missing}")
   }
 
-  db.page<Person>(rows, "id", paging.page())
+  tx.page<Person>(rows, "id", paging.page())
 }
 
 data Details is Json { name: Words, address: Words?, occupation: Words?, employer: Words? }

@@ -2,8 +2,9 @@ import json
 import keys
 import server/scenarios { Reply, TestClient }
 import ./scene {
-  created, during_long_change, enact, enter_donor, entries, file_through, give, marry, new_deputy,
-  propose_merge, propose_separation, reattribute, refusal, test_keys, treasurer, with_campaign,
+  created, during_long_change, enact, enter_donor, entries, file_through, found_by, give, marry,
+  new_deputy, propose_merge, propose_separation, reattribute, refusal, test_keys, treasurer,
+  with_campaign,
 }
 
 with scenarios
@@ -41,6 +42,24 @@ test "donors are found by part of a name, or by lacking a detail" {
     }
 
     expect volunteer.get("/donors?name=%25").int_at("items.size") == 0
+  })
+}
+
+test "a person is found if each word of the query begins a word in one of their names" {
+  with_campaign(volunteer => {
+    for name in ["Dr. Ann O'Neil", "Annie Park", "Renée Lee", "LEE, RENEE", "???"] {
+      _ = enter_donor(volunteer, name)
+    }
+
+    enact(propose_merge(volunteer, 1, [2]))
+    for query in ["oneil an", "O’Neil, Ánn", "dr ann", "park a a", "neil", "nie Pa"] {
+      expect found_by(query) == [1]
+    }
+
+    for query in ["lee ren", "RENÉE"] { expect found_by(query) == [3, 4] }
+    for query in ["oneil park", "neil ann", "mr ann", "!", "%"] { expect found_by(query) == [] }
+    expect found_by("??") == [5]
+    expect volunteer.get("/donors?name=lee+ren&missing_details=false").int_at("items.size") == 0
   })
 }
 

@@ -130,6 +130,12 @@ pub fn open_refunds() -> List<(Int, Int)> {
     .sorted()
 }
 
+// Returns the ids of the people whom a search by name finds.
+pub fn found_by(name: Str) -> List<Int> {
+  found = treasurer().get("/donors?name={name.percent_encode()}")
+  paths_in(found, "items").map(at => found.int_at("{at}.id"))
+}
+
 pub fn pay(refund: Int, day: Str) -> Reply {
   treasurer().post("/refunds/{refund}/pay", json.object().put("paid_on", day).finish())
 }
