@@ -70,6 +70,9 @@ pub proof fn payment_lowers_excess(holdings: [Holding], limit: Cents, at: Int, p
     == assess(holdings, limit).sum(each => each.excess) - paid
 }
 
+// What a person's refund tasks for one election total, when the campaign holds `held` of theirs.
+pub fn excess(held: Int, limit: Cents) -> Int { max(held - limit, 0) }
+
 // How much more a person may give, when the campaign already holds `held` of theirs.
 pub fn allowance(held: Int, limit: Cents) -> Int {
   claim result >= 0

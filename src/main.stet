@@ -46,6 +46,7 @@ import ./elections
 import ./gifts
 import ./marriages
 import ./pledges
+import ./previews
 import ./proposals
 import ./refunds
 import ./reports
@@ -59,6 +60,7 @@ fn add_routes(edit router: http.Router<Login>) {
   gifts.add_routes(edit router)
   refunds.add_routes(edit router)
   proposals.add_routes(edit router)
+  previews.add_routes(edit router)
   marriages.add_routes(edit router)
   distinctions.add_routes(edit router)
   pledges.add_routes(edit router)

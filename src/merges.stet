@@ -11,7 +11,7 @@ type Duplicates = List<DonorId> where 1 <= it.size <= 100
 
 pub data Merge { keep_id: DonorId, duplicate_ids: Duplicates }
 
-fn Merge.everyone(self) -> List<DonorId> { @duplicate_ids + [@keep_id] }
+pub fn Merge.everyone(self) -> List<DonorId> { @duplicate_ids + [@keep_id] }
 
 pub fn Merge.verify(self, edit tx: Tx) {
   everyone = @everyone()
@@ -50,17 +50,22 @@ pub fn Separation.verify(self, edit tx: Tx) {
   }
 }
 
-// The record leaves with any that had been merged into it. Returns the people whom it touched.
-pub fn Separation.apply(self, edit tx: Tx) -> List<DonorId> {
-  @verify(edit tx)
-  leaving = tx.all<DonorId>("""
+// The record leaves with any that had been merged into it.
+pub fn Separation.followers(self, edit tx: Tx) -> List<DonorId> {
+  tx.all<DonorId>("""
     with recursive leaving as (
       select id from donor where id = {@donor_id}
       union
       select donor.id from donor join leaving on donor.merged_into = leaving.id)
     select id from leaving where id <> {@donor_id}
     """)
+}
+
+// Returns the people whom it touched.
+pub fn Separation.apply(self, edit tx: Tx) -> List<DonorId> {
+  @verify(edit tx)
+  followers = @followers(edit tx)
   tx.execute("update donor set kept_id = null, merged_into = null where id = {@donor_id}")
-  tx.execute("update donor set kept_id = {@donor_id} where id = any({leaving})")
+  tx.execute("update donor set kept_id = {@donor_id} where id = any({followers})")
   [@donor_id, donors.find(edit tx, @from_id).person_id]
 }

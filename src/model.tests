@@ -177,6 +177,17 @@ pub fn Model.owed(self) -> List<Share> {
   owed
 }
 
+pub data Standing is Json { id: Int, name: Text, excess_cents: Int }
+
+// Returns the people whom those records belong to.
+pub fn Model.standings(self, donors: [Int]) -> List<Standing> {
+  Set.of(donors.map(donor => @person(donor))).keys().sorted().map(id => Standing {
+    id,
+    name: @records[id].name,
+    excess_cents: @owed().filter(owed => @person(owed.donor) == id).sum(owed => owed.cents),
+  })
+}
+
 pub fn Model.outstanding(self, pledge: Pledge) -> Int {
   if pledge.is_canceled { return 0 }
   counted = @installments

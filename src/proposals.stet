@@ -25,11 +25,20 @@ pub fn add_routes(edit router: http.Router<Login>) {
   router.change("POST /proposals/:id/reject", reject_proposal)
 }
 
-type Change = merge(Merge) | separation(Separation) | reattribution(Reattribution)
+pub type Change = merge(Merge) | separation(Separation) | reattribution(Reattribution)
 
 Change is Json {
   tag = :member("kind")
   is_saved = true
+}
+
+// Fails as approval would, except for want of an agreement.
+pub fn Change.verify(self, edit tx: Tx) {
+  match self {
+    :merge(merge) => merge.verify(edit tx)
+    :separation(separation) => separation.verify(edit tx)
+    :reattribution(reattribution) => reattribution.verify(edit tx)
+  }
 }
 
 // A spouse's agreement to one reattribution. `document` says where to find what they signed.
@@ -63,6 +72,10 @@ fn find_pending(edit tx: Tx, id: ProposalId) -> Proposal {
   proposal
 }
 
+pub fn pending_change(edit tx: Tx, id: ProposalId) -> Change {
+  find_pending(edit tx, id).change.value
+}
+
 data Filter is http.Query { status: Status? = none }
 
 fn list_proposals(_: Reader, filter: Filter, paging: Paging) -> Page<Proposal> {
@@ -75,12 +88,7 @@ fn show_proposal(_: Reader, edit tx: Tx, id: ProposalId) -> Proposal { find(edit
 
 // The register may change while a proposal waits, so it's verified again as it's applied.
 fn add_proposal(worker: Worker, edit tx: Tx, change: Change) -> Created<Proposal> {
-  match change {
-    :merge(merge) => merge.verify(edit tx)
-    :separation(separation) => separation.verify(edit tx)
-    :reattribution(reattribution) => reattribution.verify(edit tx)
-  }
-
+  change.verify(edit tx)
   Created(row.required(tx.execute_one<Proposal>("""
     insert into proposal (change, proposed_by)
     values ({json.AsText(change)}, {worker.account_id}) returning *

@@ -14,7 +14,8 @@ pub data Reattribution { gift_id: GiftId, from_id: DonorId, to_id: DonorId, cent
 
 fn Reattribution.move(self) -> Move { Move { from_id: @from_id, to_id: @to_id, cents: @cents } }
 
-fn Reattribution.couple(self, edit tx: Tx) -> List<DonorId> {
+// Returns the person who gives the part, and then the one who takes it.
+pub fn Reattribution.couple(self, edit tx: Tx) -> List<DonorId> {
   [donors.find(edit tx, @from_id).person_id, donors.find(edit tx, @to_id).person_id]
 }
 

@@ -6,13 +6,13 @@ import sql { Row }
 import server/scenarios { Reply, TestClient }
 import server/test_db
 import ./model {
-  Change, Details, Installment, Line, Model, Payee, Pledge, Repayment, Share, donor_count,
+  Change, Details, Installment, Line, Model, Payee, Pledge, Repayment, Share, Standing, donor_count,
   election_count, in_report_order, january,
 }
 import ./scene {
   add_election, agree, approve, created, distinguish, enter_donor, file_through, marry,
-  open_refunds, paths_in, pay, promise, propose_merge, propose_move, propose_separation, refusal,
-  send_gift, set_limit, test_keys, treasurer, with_campaign,
+  open_refunds, paths_in, pay, preview, promise, propose_merge, propose_move, propose_separation,
+  refusal, send_gift, set_limit, test_keys, treasurer, with_campaign,
 }
 
 with scenarios
@@ -196,8 +196,29 @@ fn Run.agree_to(edit self, at: Int) {
   }
 }
 
+// The model makes the change to a copy of itself, which the server's preview doesn't do.
+fn Run.compare_preview(self, proposal: Waiting) {
+  reply = preview(@volunteer, proposal.id)
+  if @model.conflict(proposal.change) is some(code) {
+    expect refusal(reply) == "409 {code}"
+    return
+  }
+
+  named: List<Int> = match proposal.change {
+    :merge(keep, duplicates) => duplicates + [keep]
+    :separation(donor, from) => [donor, from]
+    :move(_, from, to, _) => [from, to]
+  }
+
+  var changed = copy @model
+  changed.apply(proposal.change)
+  expect json.decode<List<Standing>>(reply.json_at("before")) == @model.standings(named)
+  expect json.decode<List<Standing>>(reply.json_at("after")) == changed.standings(named)
+}
+
 // A proposal that's refused goes on waiting, and may fit again later.
 fn Run.try_approving(edit self, at: Int) {
+  @compare_preview(@waiting[at])
   reply = approve(@waiting[at].id)
   if @model.conflict(@waiting[at].change) is some(code) {
     expect refusal(reply) == "409 {code}"

@@ -150,6 +150,7 @@ pub fn propose_separation(by: TestClient, donor: Int, from: Int) -> Reply {
   by.post("/proposals", body.put("from_id", from).finish())
 }
 
+pub fn preview(by: TestClient, proposal: Int) -> Reply { by.get("/proposals/{proposal}/preview") }
 pub fn approve(proposal: Int) -> Reply { treasurer().post("/proposals/{proposal}/approve", "") }
 
 // Has the treasurer approve what was just proposed.
