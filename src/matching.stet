@@ -1,0 +1,39 @@
+// Whether two donor records look like one person's.
+import json { Json }
+import ./words { words_of }
+
+pub type Strength = strong | weak
+pub Strength is Json
+
+// What a record is compared by.
+pub data Key { first: Text, last: Text, address: Text? }
+
+const titles: List<Text> = ["mr", "mrs", "ms", "dr", "jr", "sr"]
+
+table abbreviated(word: Str) -> Str {
+  "street" => "st"
+  "avenue" => "ave"
+  "road"   => "rd"
+  else     => word
+}
+
+// Returns none if the name has no words but titles, since that matches nothing.
+pub fn key_of(name: Str, address: Str?) -> Key? {
+  (before_comma, after_comma) = name.cut(',')
+  names =
+    (words_of(after_comma else "") + words_of(before_comma)).filter(word => not titles.has(word))
+  place = words_of(address else "").map(word => abbreviated(word))
+  Key {
+    first: try names.first(),
+    last: try names.last(),
+    address: if place.is_empty() { none } else { place.join(" ") },
+  }
+}
+
+pub fn strength(one: Key, other: Key) -> Strength? {
+  if one.last != other.last { return none }
+  if not (one.first.starts_with(other.first) or other.first.starts_with(one.first)) { return none }
+  if one.address is none or other.address is none { return :weak }
+  if one.address == other.address { return :strong }
+  if one.first == other.first { :weak } else { none }
+}
