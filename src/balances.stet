@@ -1,5 +1,5 @@
-// What the campaign holds of people's gifts. A preview works from these totals, so that it needn't
-// write anything or wait its turn.
+// What the campaign holds of people's gifts. Previews and the list of duplicates work from these
+// totals, so that they needn't write anything or wait their turn.
 import sql { Row }
 import ./ids { DonorId, ElectionId }
 import ./limits
@@ -33,4 +33,21 @@ pub fn excess(balances: [Balance]) -> Int {
     .group_by(balance => (balance.election_id, balance.limit_cents))
     .map(((_, limit), group) => limits.excess(group.sum(balance => balance.held_cents), limit))
     .sum()
+}
+
+// What's held under all of a person's records for one election.
+pub data Total is Row {
+  person_id: DonorId,
+  election_id: ElectionId,
+  limit_cents: Cents,
+  held_cents: Int,
+}
+
+// Takes two people's totals, and returns how much the open refund tasks would rise if they were
+// one.
+pub fn new_excess(one: [Total], other: [Total]) -> Int {
+  one.sum(own => match other.first_where(total => total.election_id == own.election_id) {
+    some(theirs) => limits.new_excess(own.held_cents, theirs.held_cents, own.limit_cents)
+    none => 0
+  })
 }

@@ -73,6 +73,11 @@ pub proof fn payment_lowers_excess(holdings: [Holding], limit: Cents, at: Int, p
 // What a person's refund tasks for one election total, when the campaign holds `held` of theirs.
 pub fn excess(held: Int, limit: Cents) -> Int { max(held - limit, 0) }
 
+// How much those tasks would rise, if two people of whom it holds that much turned out to be one.
+pub fn new_excess(one: Int, other: Int, limit: Cents) -> Int {
+  excess(one + other, limit) - excess(one, limit) - excess(other, limit)
+}
+
 // How much more a person may give, when the campaign already holds `held` of theirs.
 pub fn allowance(held: Int, limit: Cents) -> Int {
   claim result >= 0

@@ -5,8 +5,14 @@ import ./words { words_of }
 pub type Strength = strong | weak
 pub Strength is Json
 
+pub type Word = Text where it.size > 0
+pub data Block { initial: u8, last: Text }
+
 // What a record is compared by.
-pub data Key { first: Text, last: Text, address: Text? }
+pub data Key { first: Word, last: Word, address: Text? }
+
+// Only records of one block can match, so the rest needn't be compared.
+pub fn Key.block(self) -> Block { Block { initial: @first[0], last: @last } }
 
 const titles: List<Text> = ["mr", "mrs", "ms", "dr", "jr", "sr"]
 
