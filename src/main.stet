@@ -42,6 +42,7 @@ import ./database
 import ./distinctions
 import ./donor_view
 import ./donors
+import ./duplicates
 import ./elections
 import ./gifts
 import ./marriages
@@ -59,6 +60,7 @@ fn add_routes(edit router: http.Router<Login>) {
   donors.add_routes(edit router)
   gifts.add_routes(edit router)
   refunds.add_routes(edit router)
+  duplicates.add_routes(edit router)
   proposals.add_routes(edit router)
   previews.add_routes(edit router)
   marriages.add_routes(edit router)

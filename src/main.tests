@@ -43,9 +43,9 @@ test "a merge is saved with its refund task and its amendments, or not at all" {
 }
 
 const reads: List<Text> = [
-  "/healthz", "/elections", "/donors", "/donors/1", "/gifts", "/gifts/1", "/pledges/1",
-  "/proposals", "/proposals/1", "/proposals/1/preview", "/refunds", "/reports", "/reports/1",
-  "/reports/1/lines", "/reports/1/amendments",
+  "/healthz", "/elections", "/donors", "/donors/1", "/duplicates", "/gifts", "/gifts/1",
+  "/pledges/1", "/proposals", "/proposals/1", "/proposals/1/preview", "/refunds", "/reports",
+  "/reports/1", "/reports/1/lines", "/reports/1/amendments",
 ]
 
 test "no read waits for a change, whoever's changes are waiting, and each of those gets its turn" {
