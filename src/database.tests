@@ -4,8 +4,8 @@ import server/scenarios
 import server/test_db
 import ./main
 import ./scene {
-  approve, database_refuses, enter_donor, give, open_refunds, parts_shown, pay, reattribute,
-  set_limit, test_keys, treasurer, with_campaign, with_token,
+  approve, database_refuses, enter_donor, found_by, give, open_refunds, parts_shown, pay,
+  reattribute, set_limit, test_keys, treasurer, with_campaign, with_token,
 }
 
 with scenarios
@@ -44,6 +44,23 @@ test "a register from the first release passes the later rules, and can still be
     reattribute(treasurer(), 1, 2, 3, 150)
     expect parts_shown(1) == [(2, 1050), (3, 550)] and open_refunds() == [(1, 50)]
     expect treasurer().get("/reports/1/amendments").int_at("items.size") == 4
+  })
+}
+
+test "records that an earlier release entered are matched, weighed and found" {
+  namesake: Sql = """
+    insert into donor (name) values ('Dr. ÁNNIE');
+    with entered as (
+      insert into gift (donor_id, election_id, received_on, cents, entered_by)
+      values (4, 1, '2027-02-10', 300, 1))
+    insert into part (gift_id, donor_id, cents) values (2, 4, 300)
+    """
+  old_steps = Migrations.steps[..first_release_steps]
+  test_db.run(main.main, old_steps, inserts: [old_rows, namesake], () => {
+    expect treasurer().get("/duplicates").json_at("items")
+      == `[{"people":[{"id":1,"name":"Ann"},{"id":4,"name":"Dr. ÁNNIE"}],`
+        + `"match":"weak","new_excess_cents":300}]`
+    expect found_by("annie") == [1, 4]
   })
 }
 

@@ -1,6 +1,7 @@
 import json
 import keys
-import server/scenarios { Reply, TestClient }
+import tasks
+import server/scenarios { Reply, TestClient, set_peer }
 import ./scene {
   add_election, approve, created, distinguish, enact, enter_donor, found_by, give, marry, pay,
   paths_in, preview, propose_merge, propose_separation, refusal, set_limit, test_keys, treasurer,
@@ -188,5 +189,23 @@ test "people who were separated are listed again" {
     for id in [1, 2] {
       expect volunteer.get("/donors/{id}").json_at("distinct_from") == "[]"
     }
+  })
+}
+
+test "a list that's read during a merge is wholly from before it, or wholly from after" {
+  with_campaign(volunteer => {
+    enter_four_bo_rays(volunteer)
+    merge = created(propose_merge(volunteer, 1, [3]))
+    before = volunteer.get("/duplicates").body
+
+    set_peer("sql", :slow(20ms))
+    (_, seen) = tasks.all(
+      () => approve(merge).status(),
+      () => tasks.map_index(40, i => {
+        _ = tasks.sleep(50ms * i)
+        volunteer.get("/duplicates").body
+      }),
+    )
+    expect Set.of(seen) == Set.of([before, volunteer.get("/duplicates").body])
   })
 }

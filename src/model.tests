@@ -188,6 +188,46 @@ pub fn Model.standings(self, donors: [Int]) -> List<Standing> {
   })
 }
 
+// The model only knows texts whose words are already plain, with a space between them.
+fn Model.match_of(self, one: Int, other: Int) -> Literal? {
+  (a, b) = (@records[one], @records[other])
+  ((a_first, a_last), (b_first, b_last)) = (a.name.cut(' '), b.name.cut(' '))
+  if a_last != b_last or not (a_first.starts_with(b_first) or b_first.starts_with(a_first)) {
+    none
+  } else if a.address is not none and a.address == b.address {
+    "strong"
+  } else if a_first == b_first or a.address is none or b.address is none {
+    "weak"
+  } else {
+    none
+  }
+}
+
+pub data Duplicate { low: Int, high: Int, is_strong: Bool, new_excess: Int }
+
+// Tries merging every two people in a copy of the register.
+pub fn Model.duplicates(self) -> List<Duplicate> {
+  var found = List<Duplicate>()
+  for low in 1..=donor_count {
+    for high in low + 1..=donor_count {
+      (ones, others) = (@records_of(low), @records_of(high))
+      matches = ones.flat_map(one => others.filter_map(other => @match_of(one, other)))
+      if matches.is_empty() or @conflict(:merge(low, [high])) is not none { continue }
+
+      var merged = copy self
+      merged.apply(:merge(low, [high]))
+      new_excess = merged.owed().sum(owed => owed.cents) - @owed().sum(owed => owed.cents)
+      found.push(Duplicate { low, high, is_strong: matches.has("strong"), new_excess })
+    }
+  }
+
+  found.sorted_by(pair => (not pair.is_strong, -pair.new_excess, pair.low, pair.high))
+}
+
+fn Model.records_of(self, person: Int) -> List<Int> {
+  @records.keys().filter(donor => @person(donor) == person)
+}
+
 pub fn Model.outstanding(self, pledge: Pledge) -> Int {
   if pledge.is_canceled { return 0 }
   counted = @installments

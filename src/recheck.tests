@@ -6,11 +6,11 @@ import sql { Row }
 import server/scenarios { Reply, TestClient }
 import server/test_db
 import ./model {
-  Change, Details, Installment, Line, Model, Payee, Pledge, Repayment, Share, Standing, donor_count,
-  election_count, in_report_order, january,
+  Change, Details, Duplicate, Installment, Line, Model, Payee, Pledge, Repayment, Share, Standing,
+  donor_count, election_count, in_report_order, january,
 }
 import ./scene {
-  add_election, agree, approve, created, distinguish, enter_donor, file_through, marry,
+  add_election, agree, approve, created, distinguish, enact, enter_donor, file_through, marry,
   open_refunds, paths_in, pay, preview, promise, propose_merge, propose_move, propose_separation,
   refusal, send_gift, set_limit, test_keys, treasurer, with_campaign,
 }
@@ -99,6 +99,32 @@ fn Run.correct_details(edit self) {
     expect reply.status() == 200
     @model.records[donor] = Details { name, address, occupation, employer }
   }
+}
+
+const alike_names: List<Text> = ["ann lee", "ann lee", "annie lee", "a lee", "amy lee", "ann park"]
+const alike_addresses: List<Text?> = [none, "1 elm st", "2 oak st"]
+
+fn Run.make_alike(edit self, donor: Int) {
+  name = alike_names[@between(0, alike_names.size - 1)]
+  address = alike_addresses[@between(0, alike_addresses.size - 1)]
+  body = json.object().put("name", name).put("address", address).finish()
+  expect treasurer().patch("/donors/{donor}", body).status() == 200
+  @model.records[donor] = Details { ..@model.records[donor], name, address }
+}
+
+// This goes by the server's own refund tasks, and not by the model's.
+fn Run.merge_listed(edit self) {
+  pair = copy @rng.choice(listed_duplicates("")) else return
+  (keep, duplicate) = if @between(0, 1) == 0 {
+    (pair.low, pair.high)
+  } else {
+    (pair.high, pair.low)
+  }
+
+  open_before = open_cents()
+  enact(propose_merge(@volunteer, keep, [duplicate]))
+  expect open_cents() == open_before + pair.new_excess
+  @model.apply(:merge(keep, [duplicate]))
 }
 
 fn Run.is_reported(self, person: Int) -> Bool {
@@ -390,6 +416,24 @@ fn Run.compare_view(self, donor: Int) {
   }
 }
 
+fn listed_duplicates(query: Str) -> List<Duplicate> {
+  page = treasurer().get("/duplicates?{query}")
+  paths_in(page, "items").map(at => Duplicate {
+    low: page.int_at("{at}.people.0.id"),
+    high: page.int_at("{at}.people.1.id"),
+    is_strong: page.text_at("{at}.match") == "strong",
+    new_excess: page.int_at("{at}.new_excess_cents"),
+  })
+}
+
+fn Run.compare_duplicates(edit self) {
+  (all, donor) = (@model.duplicates(), @any_donor())
+  person = @model.person(donor)
+  expect listed_duplicates("") == all
+  expect listed_duplicates("donor_id={donor}")
+    == all.filter(pair => pair.low == person or pair.high == person)
+}
+
 fn start_run(volunteer: TestClient, seed: Int) -> Run {
   var run = Run { volunteer, rng: random.new(seed) }
   run.model.limits = Map.of_pairs([(1, 1000), (add_election("General", 600), 600)])
@@ -458,13 +502,14 @@ test "however tasks were replaced, a check is recorded exactly if its money is s
   })
 }
 
-test "as people are merged, separated and told apart, the register agrees with the plain model" {
+test "as people are merged, separated and told apart, the duplicates agree with the plain model" {
   set_time_limit(5m)
   seed = each(1..=8)
   with_campaign(volunteer => {
     var run = start_run(volunteer, seed)
+    for donor in 1..=donor_count { run.make_alike(donor) }
     for _ in 0..100 {
-      match run.between(1, 28) {
+      match run.between(1, 30) {
         1..=4 => run.give_unpledged()
         5..=8 => run.merge_some()
         9..=12 => run.separate_one()
@@ -473,14 +518,16 @@ test "as people are merged, separated and told apart, the register agrees with t
         17 => run.pay_oldest_task()
         18 => run.void_gift()
         19 => run.change_limit()
-        20..=22 => run.correct_details()
+        20..=22 => run.make_alike(run.any_donor())
         23 => run.marry_two()
         24 => run.remove_marriage()
         25..=26 => run.distinguish_two()
-        else => run.remove_distinction()
+        27..=28 => run.remove_distinction()
+        else => run.merge_listed()
       }
 
       run.compare()
+      run.compare_duplicates()
       for _, (one, other) in run.model.distinctions {
         expect volunteer.get("/donors/{one}").int_at("id")
           != volunteer.get("/donors/{other}").int_at("id")
