@@ -20,6 +20,8 @@ fn set_up(name: Str) -> Customer {
   [ann, annie, anne, lee, bo] = ["Ann", "Annie", "Anne", "Lee", "Bo"].map(
     first => enter_donor(volunteer, "{first} {name}")
   ) else panic("there are five")
+  next_pair = volunteer.get("/duplicates?limit=1").text_at("next")
+  _ = volunteer.get("/duplicates?after={next_pair}")
   _ = created(marry(volunteer, ann, bo))
   _ = created(distinguish(treasurer(), lee, bo))
   _ = promise(volunteer, ann, 500, election)

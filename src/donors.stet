@@ -11,11 +11,11 @@ import ./access { Login, Reader, Worker }
 import ./ids { DonorId }
 import ./recheck
 import ./reports
-import ./values { Paging, Words }
+import ./values { Paging, Words, long_computation }
 import ./words { each_begins_a_word, words_of }
 
 pub fn add_routes(edit router: http.Router<Login>) {
-  router.query("GET /donors", list_people)
+  router.with(long_computation, slow => slow.query("GET /donors", list_people))
   router.change("POST /donors", add_donor)
   router.change("PATCH /donors/:id", correct_donor)
 }
@@ -74,14 +74,13 @@ data Named is Row { id: DonorId, name: Text }
 // Returns the records whose names have a word that begins with each of the query's.
 fn found_by_words(edit tx: Tx, request: http.Request, query: Str) -> List<DonorId> {
   wanted = Set.of(words_of(query)).keys()
-  if wanted.is_empty() { return [] }
+  longest = wanted.max_by(word => word.size) else return []
 
   // Postgres's idea of a letter depends on its locale, so it only rules out names that are ASCII.
-  patterns: List<Text> = wanted.map(word => "%{db.escape_like(word)}%")
   candidates = tx.all<Named>("""
     select id, name from donor
     where octet_length(name) > length(name)
-      or lower(replace(name, '''', '') collate "C") like all({patterns}::text[])
+      or lower(replace(name, '''', '') collate "C") like '%' || {db.escape_like(longest)} || '%'
     """)
   request.compute(() => {
     candidates.filter(record => each_begins_a_word(wanted, record.name)).map(record => record.id)

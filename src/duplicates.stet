@@ -11,10 +11,10 @@ import ./donors { Person }
 import ./ids { DonorId }
 import ./matching { Strength }
 import ./pairs { Pair, Record, Register, Two }
-import ./values { Paging }
+import ./values { Paging, long_computation }
 
 pub fn add_routes(edit router: http.Router<Login>) {
-  router.read("GET /duplicates", list_duplicates)
+  router.with(long_computation, slow => slow.read("GET /duplicates", list_duplicates))
 }
 
 data Filter is http.Query { donor_id: DonorId? = none }

@@ -1,8 +1,13 @@
 // The kinds of value that requests carry. Their ranges are tested as a request is read.
 import unicode
+import server/http
 import server/owned
 
 pub const max_body = 65_536
+
+// This is the usual time limit. But unless a route states one, only two requests on a core may
+// compute for over 250 ms while they hold a connection, and a third gets 500.
+pub const long_computation = http.Options { time_limit: 30s }
 
 const max_cents = 100_000_000_000  // A billion dollars, so that totals are far from overflowing.
 

@@ -73,6 +73,9 @@ def run_campaign(volunteers):
     assert len(all_pages("/refunds", "status=open")) == GIFTS - DONORS
 
     merge = call("/proposals", {"kind": "merge", "keep_id": donors[0], "duplicate_ids": donors[1:]})
+    preview = call(f"/proposals/{merge['id']}/preview")
+    assert sum(person["excess_cents"] for person in preview["before"]) == (GIFTS - DONORS) * CENTS
+    assert [person["excess_cents"] for person in preview["after"]] == [(GIFTS - 1) * CENTS]
     call(f"/proposals/{merge['id']}/approve", method="POST")
     in_order = [gift["id"] for gift in sorted(gifts, key=lambda g: (g["received_on"], g["id"]))]
     tasks = all_pages("/refunds", "status=open")

@@ -60,6 +60,8 @@ def run_campaign():
     call("/reports", {"through": "2024-01-31"})
 
     merge = propose(kind="merge", keep_id=other, duplicate_ids=[heavy])
+    assert [pair["match"] for pair in call("/duplicates")["items"]] == ["strong"]
+    assert [person["id"] for person in call(f"{merge}/preview")["after"]] == [other]
     assert entries_made(f"{merge}/approve", method="POST") == 2 * GIFTS
     separation = propose(kind="separation", donor_id=heavy, from_id=other)
     assert entries_made(f"{separation}/approve", method="POST") == 2 * GIFTS
