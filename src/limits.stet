@@ -75,7 +75,27 @@ pub fn excess(held: Int, limit: Cents) -> Int { max(held - limit, 0) }
 
 // How much those tasks would rise, if two people of whom it holds that much turned out to be one.
 pub fn new_excess(one: Int, other: Int, limit: Cents) -> Int {
+  // No merge makes an excess go away, or puts more in excess than either of the two has given.
+  claim if one >= 0 and other >= 0 { 0 <= result <= min(one, other) }
+
   excess(one + other, limit) - excess(one, limit) - excess(other, limit)
+}
+
+// Previews and the list of duplicates go by totals, and approval goes gift by gift. They agree.
+pub proof fn totals_foretell_tasks(
+  one: [Holding],
+  other: [Holding],
+  limit: Cents,
+  one_held: Int,
+  other_held: Int,
+) {
+  require one_held == total(one) and other_held == total(other)
+  require one_held + other_held <= Int.max_value() and (one + other).size <= Size.max_items()
+  claim excess(one_held, limit) == assess(one, limit).sum(each => each.excess)
+  claim new_excess(one_held, other_held, limit)
+    == assess(one + other, limit).sum(each => each.excess)
+      - assess(one, limit).sum(each => each.excess)
+      - assess(other, limit).sum(each => each.excess)
 }
 
 // How much more a person may give, when the campaign already holds `held` of theirs.

@@ -37,9 +37,21 @@ pub fn key_of(name: Str, address: Str?) -> Key? {
 }
 
 pub fn strength(one: Key, other: Key) -> Strength? {
+  // The same name always matches, whatever the addresses.
+  claim if one.first == other.first and one.last == other.last { result is not none }
+
+  // No match is strong without an address that both records have.
+  claim if result == :strong { one.address is not none and one.address == other.address }
+
   if one.last != other.last { return none }
   if not (one.first.starts_with(other.first) or other.first.starts_with(one.first)) { return none }
   if one.address is none or other.address is none { return :weak }
   if one.address == other.address { return :strong }
   if one.first == other.first { :weak } else { none }
+}
+
+// A match is the same from either side, and isn't missed by comparing only within a block.
+pub proof fn no_match_is_missed(one: Key, other: Key) {
+  claim strength(one, other) == strength(other, one)
+  claim if strength(one, other) is not none { one.block() == other.block() }
 }
