@@ -17,6 +17,11 @@
 //   loop, and a kept record that isn't the end of its chain.
 // - Two records that are recorded as different become one person. `Merge.verify` refuses, and so
 //   does the database.
+// - A pair of duplicates is missed, or is listed when it can't be merged. `Register.pairs` works
+//   from one snapshot of the records, and is tested against comparing them all.
+// - A listed or previewed excess isn't what approval gives. `limits.totals_foretell_tasks` is
+//   proved, and a preview calls the same `verify` as approval. Both routes take a `Reader`, which
+//   can't save.
 // - A filed report changes. Its lines are copies, and the database refuses to update, delete or add
 //   to them.
 // - A filed report is out of date and no amendment says so. `recheck.people` compares the two, and
