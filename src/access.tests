@@ -5,8 +5,8 @@ import server/scenarios
 import server/test_db
 import ./scene {
   add_election, agree, created, distinguish, enact, enter_donor, file_through, give, marry,
-  new_volunteer, pay, promise, propose_merge, propose_move, propose_separation, reattribute,
-  set_limit, test_keys, treasurer, with_campaign,
+  new_volunteer, pay, preview, promise, propose_merge, propose_move, propose_separation,
+  reattribute, set_limit, test_keys, treasurer, with_campaign,
 }
 
 with scenarios
@@ -33,7 +33,8 @@ fn set_up(name: Str) -> Customer {
   enact(propose_merge(volunteer, ann, [annie, anne]))
   set_limit(900, election)
 
-  _ = created(propose_merge(volunteer, ann, [lee]))
+  // Without an example of a preview, each search starts dozens of servers in looking for one.
+  _ = preview(volunteer, created(propose_merge(volunteer, ann, [lee])))
   _ = created(propose_separation(volunteer, annie, ann))
   _ = agree(volunteer, created(propose_move(volunteer, joint, ann, bo, 100)), bo)
 
