@@ -1,7 +1,8 @@
 # Notes
 
 ## Open questions about the spec
-None.
+- Should a gift that was entered under the wrong spouse be correctable without the other's agreement?
+  That would break rule 4, so for now it's refused, and the gift has to be reattributed.
 
 ## Rules that must always hold
 1. The attributed parts of a gift total its amount, to the cent.
@@ -23,6 +24,8 @@ None.
 14. Every matching pair of people that could be merged is listed exactly once, and no other.
 15. A listed or previewed excess is exactly what approving at that moment would produce, and looking
     changes nothing.
+16. A corrected gift counts once, against its new donor's allowance alone.
+17. A correction never changes a gift's amount, date or election.
 
 ## Other rules
 - A limit covers one person's gifts to one election, including those already entered.
@@ -43,8 +46,7 @@ None.
 - A correction has no recorded author, and there's no quota on them.
 - A person has the kept record's name and details. One that it lacks comes from the newest of their
   other records that has it.
-- Gifts, pledges, marriages and distinctions stay on the record that they were entered under, and leave
-  with it.
+- Through a merge, gifts, pledges, marriages and distinctions stay on their own record, and leave with it.
 - A separation undoes one merge, so the record takes along those that had been merged into it. It
   records no distinction.
 - A merge joins up to 100 duplicates to the kept record. None may be merged into another already, and
@@ -72,13 +74,21 @@ None.
 - A proposal is checked again at approval. If it no longer fits, that gets 409 and it stays pending.
 - A proposal names records, so it goes ahead under the names that they have when it's approved.
 - A treasurer may approve their own proposal.
-- A gift can't be edited, only voided and entered again, and can't be voided once any of it is refunded.
+- Only a gift's donor can be corrected. For any other mistake it's voided and entered again, and it can't
+  be voided once any of it is refunded.
+- A corrected gift is as if it had been entered under its new record, and keeps its id, `entered_by` and
+  `pledge_id`. Its earlier refund tasks stay with the old record, and an open one is canceled, even if both
+  records are one person's. One of those can be paid only if that record is again owed as much of the gift.
+- Correcting a gift's donor gets, in this order: 404 for an unknown gift or record, 409 `void`, 409
+  `refunded` if any of it has been, 409 `reattributed` if it has had one approved, even one that was moved
+  back, and 409 `needs_agreement` if its person is then married to the new record's. An agreement covers
+  only its own reattribution. If none of those applies, naming the gift's own record changes nothing.
 - A pledge uses none of the allowance. A gift that names it pays it by the gift's whole amount, whatever
   is later refunded or moved, for as long as both are under one person and the gift isn't void.
 - A canceled pledge stays canceled, though a gift may still name it.
 - A report lists gifts by the day received, and paid refunds, as negative lines, by the day paid.
-- Not only merges amend a report. So do separations, reattributions, voids, corrected details, and gifts
-  or payments that are dated in its period.
+- Not only merges amend a report. So do separations, reattributions, voids, corrected details, a gift's
+  corrected donor (`corrected_donor`), and gifts or payments that are dated in its period.
 - No date but a pledge's may be in the future. A day counts once it has begun in any time zone.
 - An amount is at most $1,000,000,000, a text 300 characters, and a request's body 64 KiB.
 - A change may get 503 behind a long one, and merging a person of 1,000 records may take seconds.
