@@ -4,8 +4,8 @@ import server/request_search
 import server/scenarios
 import server/test_db
 import ./scene {
-  add_election, agree, created, distinguish, enact, enter_donor, file_through, give, marry,
-  new_volunteer, pay, preview, promise, propose_merge, propose_move, propose_separation,
+  add_election, agree, correct_gift, created, distinguish, enact, enter_donor, file_through, give,
+  marry, new_volunteer, pay, preview, promise, propose_merge, propose_move, propose_separation,
   reattribute, set_limit, test_keys, treasurer, with_campaign,
 }
 
@@ -26,7 +26,7 @@ fn set_up(name: Str) -> Customer {
   _ = created(distinguish(treasurer(), lee, bo))
   _ = promise(volunteer, ann, 500, election)
   joint = give(volunteer, ann, 1600, "2027-01-10", election)
-  _ = give(volunteer, annie, 400, "2027-01-20", election)
+  _ = correct_gift(give(volunteer, anne, 400, "2027-01-20", election), annie)
   _ = created(file_through(if name == access_test.names[0] { "2027-01-15" } else { "2027-01-22" }))
   reattribute(volunteer, joint, ann, bo, 300)
   _ = pay(volunteer.get("/donors/{ann}").int_at("refunds.0.id"), "2027-01-25")

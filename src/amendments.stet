@@ -23,6 +23,7 @@ pub type Cause =
   | voided_gift
   | paid_refund
   | corrected_details
+  | corrected_donor
 
 pub Cause is Json
 pub Cause is Row

@@ -147,7 +147,7 @@ test "the database refuses any change to a filed period that has no amendment" {
     _ = give(volunteer, enter_donor(volunteer, "Cy"), 1300, "2027-01-10")
     _ = created(file_through("2027-01-31"))
 
-    expect database_refuses("gift_is_only_voided", "update gift set received_on = '2027-02-01'")
+    expect database_refuses("gift_keeps_its_terms", "update gift set received_on = '2027-02-01'")
     expect database_refuses_together(report_rule, gift_of_a_cent(bo))
     expect database_refuses(report_rule, "update gift set voided_by = 1 where id = {gift}")
     expect database_refuses(report_rule, "update donor set name = 'Anne' where id = {ann}")

@@ -477,5 +477,39 @@ pub Migrations is db.Schema {
           <> (select person_id from donor where donor.id = distinction.other_id)
         """,
     ),
+    db_rules.on_update(
+      "gift_keeps_its_terms",
+      "gift",
+      """
+        old.voided_by is null and new.id = old.id and new.cents = old.cents
+        and new.election_id = old.election_id and new.received_on = old.received_on
+        and new.pledge_id is not distinct from old.pledge_id and new.entered_by = old.entered_by
+        """,
+    ),
+    // So by part_follows_agreements, all of a corrected gift is in its new donor's part, and by
+    // refunds_fit_part, none of it was refunded under the old one.
+    db_rules.on_update(
+      "reattributed_gift_keeps_donor",
+      "gift",
+      """
+        new.donor_id = old.donor_id
+        or not exists (select 1 from proposal where gift_id = new.id and status = 'approved')
+        """,
+    ),
+    // That would put it in the spouse's name with no agreement.
+    db_rules.on_update(
+      "gift_is_not_corrected_to_spouse",
+      "gift",
+      """
+        new.donor_id = old.donor_id or not exists (
+          select 1 from donor own
+          join marriage on marriage.donor_id = own.id or marriage.spouse_id = own.id
+          join donor other on other.id in (marriage.donor_id, marriage.spouse_id)
+          where own.person_id = (select person_id from donor where id = old.donor_id)
+            and other.person_id = (select person_id from donor where id = new.donor_id)
+            and other.id <> own.id)
+        """,
+    ),
+    db_rules.drop("gift_is_only_voided"),
   ]
 }

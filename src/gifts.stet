@@ -1,5 +1,5 @@
-// Gifts, and the parts of each that are attributed to donors. A part stays on the record that it
-// was entered under, even through a merge, so that a separation can give it back.
+// Gifts, and the parts of each that are attributed to donors. A part stays on its record, even
+// through a merge, so that a separation can give it back.
 import error
 import format
 import json { Json }
@@ -14,6 +14,7 @@ import ./calendar
 import ./donors
 import ./elections
 import ./ids { DonorId, ElectionId, GiftId, PledgeId }
+import ./marriages
 import ./parts { Part }
 import ./pledges
 import ./recheck
@@ -24,11 +25,12 @@ pub fn add_routes(edit router: http.Router<Login>) {
   router.query("GET /gifts/:id", show_gift)
   router.change("POST /gifts", add_gift)
   router.change("POST /gifts/:id/void", void_gift)
+  router.change("PUT /gifts/:id/donor", correct_gift_donor)
 }
 
 pub data Gift is Json, Row {
   id: GiftId,
-  donor_id: DonorId,  // The record that it was entered under.
+  donor_id: DonorId,  // The record that it was entered under, or last corrected to.
   election_id: ElectionId,
   received_on: Date,
   cents: PositiveCents,
@@ -52,6 +54,13 @@ pub fn find_unvoided(edit tx: Tx, id: GiftId) -> Gift {
 
 pub fn parts_of(edit tx: Tx, id: GiftId) -> List<Part> {
   tx.all<Part>("select * from part where gift_id = {id} and cents > 0 order by id")
+}
+
+pub fn set_part(edit tx: Tx, id: GiftId, donor_id: DonorId, cents: Cents) {
+  tx.execute("""
+    insert into part (gift_id, donor_id, cents) values ({id}, {donor_id}, {cents})
+    on conflict (gift_id, donor_id) do update set cents = excluded.cents
+    """)
 }
 
 fn with_parts(edit tx: Tx, id: GiftId) -> GiftWithParts {
@@ -91,16 +100,61 @@ fn add_gift(worker: Worker, edit tx: Tx, new: NewGift) -> Created<GiftWithParts>
   Created(with_parts(edit tx, id))
 }
 
+fn refuse_refunded(attributed: [Part]) {
+  if attributed.any(part => part.refunded_cents > 0) {
+    fail error.conflict("Part of that gift has been refunded.", code: "refunded")
+  }
+}
+
 // For a gift that was entered by mistake. It stays on record, but counts for nothing.
 fn void_gift(treasurer: Treasurer, edit tx: Tx, id: GiftId) -> GiftWithParts {
   _ = find_unvoided(edit tx, id)
   attributed = parts_of(edit tx, id)
-  if attributed.any(part => part.refunded_cents > 0) {
-    fail error.conflict("Part of that gift has been refunded.", code: "refunded")
-  }
+  refuse_refunded(attributed)
 
   tx.execute("update gift set voided_by = {treasurer.account_id} where id = {id}")
   givers = attributed.map(part => donors.find(edit tx, part.donor_id).person_id)
   recheck.people(edit tx, givers, :voided_gift)
+  with_parts(edit tx, id)
+}
+
+// Its parts can't say, since the money may have been moved back.
+fn was_reattributed(edit tx: Tx, id: GiftId) -> Bool {
+  row.required(tx.one<Bool>("""
+    select exists (select 1 from proposal where gift_id = {id} and status = 'approved')
+    """))
+}
+
+data Correction is Json { donor_id: DonorId }
+
+// For a gift that was entered under the wrong record.
+fn correct_gift_donor(
+  _: Treasurer,
+  edit tx: Tx,
+  id: GiftId,
+  correction: Correction,
+) -> GiftWithParts {
+  right = donors.find(edit tx, correction.donor_id)
+  gift = find_unvoided(edit tx, id)
+  refuse_refunded(parts_of(edit tx, id))
+  if was_reattributed(edit tx, id) {
+    fail error.conflict("That gift has been reattributed.", code: "reattributed")
+  }
+
+  if right.id == gift.donor_id { return with_parts(edit tx, id) }
+
+  touched = [donors.find(edit tx, gift.donor_id).person_id, right.person_id]
+  if marriages.has_couple(edit tx, touched) {
+    fail error.conflict(
+      "A gift moves to a spouse only by a reattribution that they've agreed to.",
+      code: "needs_agreement",
+    )
+  }
+
+  // The old part is emptied and not moved, so that its refund tasks stay with the old record.
+  tx.execute("update gift set donor_id = {right.id} where id = {id}")
+  tx.execute("update part set cents = 0 where gift_id = {id} and donor_id = {gift.donor_id}")
+  set_part(edit tx, id, right.id, gift.cents)
+  recheck.people(edit tx, touched, :corrected_donor)
   with_parts(edit tx, id)
 }

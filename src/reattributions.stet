@@ -48,12 +48,7 @@ pub fn Reattribution.apply(self, edit tx: Tx, agreed_by: DonorId?) -> List<Donor
   @verify(edit tx)
   before = gifts.parts_of(edit tx, @gift_id)
   after = parts.after(before, @move(), agreed_by) catch refusal { fail error_for(refusal) }
-  for part in after {
-    tx.execute("""
-      insert into part (gift_id, donor_id, cents) values ({@gift_id}, {part.donor_id}, {part.cents})
-      on conflict (gift_id, donor_id) do update set cents = excluded.cents
-      """)
-  }
+  for part in after { gifts.set_part(edit tx, @gift_id, part.donor_id, part.cents) }
 
   @couple(edit tx)
 }

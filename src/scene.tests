@@ -76,6 +76,10 @@ pub fn give(by: TestClient, donor: Int, cents: Int, day: Str, election: Int = 1)
   created(send_gift(by, donor, cents, day, election))
 }
 
+pub fn correct_gift(gift: Int, donor: Int) -> Reply {
+  treasurer().put("/gifts/{gift}/donor", json.object().put("donor_id", donor).finish())
+}
+
 // Goes around the server, and returns whether the named rule or constraint stopped the statement.
 pub fn database_refuses(rule: Str, statement: sql.Statement) -> Bool {
   database_refuses_together(rule, [statement])
