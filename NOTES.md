@@ -30,7 +30,8 @@
 ## Other rules
 - A limit covers one person's gifts to one election, including those already entered.
 - Of two gifts on one day, the one entered last is the later. A moved part keeps its gift's date.
-  If a merge gives one person two parts of a gift, the one made last is the later.
+  If a merge gives one person two parts of a gift, the one made last is the later. A part that a correction
+  took away counts as never made.
 - A gift over the limit is accepted, and gets a refund task.
 - A refund task's amount never changes. It's canceled, and another is opened.
 - A paid refund stays paid, even if the donor turns out not to have been over the limit. They may then

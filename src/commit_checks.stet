@@ -227,3 +227,30 @@ pub const check_amendments = db.step(
       initially deferred for each row execute function check_lines()
     """,
 )
+
+// The same wrong_task, but a gift's parts go by their ordinals.
+pub const check_tasks_by_ordinal = db.step(
+  "check_tasks_by_ordinal",
+  """
+    create or replace view wrong_task as
+    select person_id, election_id, part_id
+    from (
+      select donor.person_id, gift.election_id, part.id as part_id, held,
+        coalesce(refund.cents, 0) as tasked,
+        sum(held) over allowance - election.limit_cents as excess,
+        sum(held) over (
+          allowance order by gift.received_on desc, gift.id desc, part.ordinal desc, part.id desc
+        ) - held as held_of_later
+      from donor
+      join part on part.donor_id = donor.id
+      join gift on gift.id = part.gift_id
+      join election on election.id = gift.election_id
+      left join refund on refund.part_id = part.id and refund.status = 'open'
+      cross join lateral (
+        select case when gift.voided_by is null then part.cents - part.refunded_cents else 0 end
+      ) holding (held)
+      window allowance as (partition by donor.person_id, gift.election_id)
+    ) counted
+    where tasked <> least(held, greatest(excess - held_of_later, 0))
+    """,
+)

@@ -511,5 +511,34 @@ pub Migrations is db.Schema {
         """,
     ),
     db_rules.drop("gift_is_only_voided"),
+    // A gift's parts are in order of ordinal, and then of id, since earlier releases' all have 0.
+    // One that a correction has emptied has none, so it's the newest if it's filled again.
+    db.step(
+      "add_part_ordinal",
+      """
+        alter table part
+          add ordinal bigint default 0,
+          add constraint filled_part_has_ordinal check (ordinal is not null or cents = 0)
+        """,
+    ),
+    commit_checks.check_tasks_by_ordinal,
+    db_rules.on_update(
+      "payment_was_owed_in_order",
+      "part",
+      """
+        new.refunded_cents = old.refunded_cents or (
+          select sum(part.cents - part.refunded_cents) >= min(election.limit_cents)
+          from donor
+          join part on part.donor_id = donor.id
+          join gift on gift.id = part.gift_id and gift.voided_by is null
+          join election on election.id = gift.election_id
+          where donor.person_id = (select person_id from donor where id = new.donor_id)
+            and election.id = (select election_id from gift where id = new.gift_id)
+            and (gift.received_on, gift.id, part.ordinal, part.id) <= (
+              (select received_on from gift where id = new.gift_id),
+              new.gift_id, new.ordinal, new.id))
+        """,
+    ),
+    db_rules.drop("payment_was_owed"),
   ]
 }

@@ -1,17 +1,27 @@
 import keys
 import sql
-import server/scenarios
+import server/scenarios { becomes_true, start }
 import server/test_db
 import ./main
 import ./scene {
-  approve, database_refuses, enter_donor, found_by, give, open_refunds, parts_shown, pay,
-  reattribute, set_limit, test_keys, treasurer, with_campaign, with_token,
+  approve, correct_gift, database_refuses, enter_donor, found_by, give, open_refunds, parts_shown,
+  pay, reattribute, refusal, set_limit, test_keys, treasurer, with_campaign, with_token,
 }
 
 with scenarios
 with Keys, keys.KeyChecks = test_keys()
 
 const first_release_steps = 26
+
+// The later migrations take more than the 10 simulated seconds that `autostart` would wait.
+fn after_upgrade(inserts: [Sql], scene: fn()) {
+  old_steps = Migrations.steps[..first_release_steps]
+  test_db.run(main.main, old_steps, autostart: false, inserts: inserts, () => {
+    start([])
+    expect becomes_true(1m, () => treasurer().get("/healthz").end is :status(200))
+    scene()
+  })
+}
 
 // Annie is merged into Ann, and gave 1,600 cents, of which 400 were moved to Ann's husband.
 const old_rows: Sql = """
@@ -38,7 +48,7 @@ const old_rows: Sql = """
   """
 
 test "a register from the first release passes the later rules, and can still be changed" {
-  test_db.run(main.main, Migrations.steps[..first_release_steps], inserts: [old_rows], () => {
+  after_upgrade([old_rows], () => {
     expect database_refuses("tasks_match_excess", "update refund set status = 'canceled'")
 
     reattribute(treasurer(), 1, 2, 3, 150)
@@ -55,12 +65,33 @@ test "records that an earlier release entered are matched, weighed and found" {
       values (4, 1, '2027-02-10', 300, 1))
     insert into part (gift_id, donor_id, cents) values (2, 4, 300)
     """
-  old_steps = Migrations.steps[..first_release_steps]
-  test_db.run(main.main, old_steps, inserts: [old_rows, namesake], () => {
+  after_upgrade([old_rows, namesake], () => {
     expect treasurer().get("/duplicates").json_at("items")
       == `[{"people":[{"id":1,"name":"Ann"},{"id":4,"name":"Dr. ÁNNIE"}],`
         + `"match":"weak","new_excess_cents":300}]`
     expect found_by("annie") == [1, 4]
+  })
+}
+
+test "an earlier release's gift can be corrected, unless it was reattributed" {
+  mistake: Sql = """
+    with entered as (
+      insert into gift (donor_id, election_id, received_on, cents, entered_by)
+      values (3, 1, '2027-02-10', 300, 1))
+    insert into part (gift_id, donor_id, cents) values (2, 3, 300)
+    """
+  after_upgrade([old_rows, mistake], () => {
+    cy = enter_donor(treasurer(), "Cy")
+    expect refusal(correct_gift(1, cy)) == "409 reattributed"
+    expect correct_gift(2, cy).status() == 200 and parts_shown(2) == [(cy, 300)]
+  })
+}
+
+test "an earlier release's parts keep their order, and a new one follows them" {
+  after_upgrade([old_rows], () => {
+    reattribute(treasurer(), 1, 3, 1, 100)
+    expect parts_shown(1) == [(2, 1200), (3, 300), (1, 100)]
+    expect open_refunds() == [(1, 100), (1, 200)]
   })
 }
 
@@ -69,20 +100,15 @@ test "a refund that an earlier release paid doesn't say who was paid" {
     with paid as (update refund set status = 'paid', paid_on = '2027-02-01', paid_by = 1)
     update part set refunded_cents = 200 where id = 1
     """
-  test_db.run(
-    main.main,
-    Migrations.steps[..first_release_steps],
-    inserts: [old_rows, payment],
-    () => {
-      for path in ["/refunds", "/donors/1"] {
-        shown = treasurer().get(path)
-        expect shown.contains("paid_on") and not shown.contains("paid_to")
-      }
+  after_upgrade([old_rows, payment], () => {
+    for path in ["/refunds", "/donors/1"] {
+      shown = treasurer().get(path)
+      expect shown.contains("paid_on") and not shown.contains("paid_to")
+    }
 
-      set_limit(900)
-      expect pay(2, "2027-02-02").json_at("paid_to") == `{"name":"Ann"}`
-    },
-  )
+    set_limit(900)
+    expect pay(2, "2027-02-02").json_at("paid_to") == `{"name":"Ann"}`
+  })
 }
 
 test "an agreement that an earlier release recorded still counts, whatever its date" {
@@ -91,8 +117,7 @@ test "an agreement that an earlier release recorded still counts, whatever its d
     select 1, change, agreement || jsonb_build_object('signed_on', '1999-01-01')
     from proposal where id = 2
     """
-  old_steps = Migrations.steps[..first_release_steps]
-  test_db.run(main.main, old_steps, inserts: [old_rows, agreed], () => {
+  after_upgrade([old_rows, agreed], () => {
     expect approve(3).status() == 200
     expect parts_shown(1) == [(2, 800), (3, 800)]
   })
@@ -103,7 +128,7 @@ test "a token that an earlier release stored for the first treasurer stops worki
     update account set token_hash = sha256('spare');
     insert into account (name, role, token_hash) values ('Val', 'volunteer', sha256('own'))
     """
-  test_db.run(main.main, Migrations.steps[..first_release_steps], inserts: [tokens], () => {
+  after_upgrade([tokens], () => {
     expect with_token("Deputy", "spare").get("/elections").status() == 401
     expect with_token("Val", "own").get("/elections").status() == 200
     expect database_refuses(

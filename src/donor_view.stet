@@ -51,7 +51,7 @@ fn given_by(edit tx: Tx, person_id: DonorId) -> List<Given> {
     join gift on gift.id = part.gift_id
     left join refund on refund.part_id = part.id and refund.status = 'open'
     where donor.person_id = {person_id} and part.cents > 0 and gift.voided_by is null
-    order by gift.received_on, gift.id, part.id
+    order by gift.received_on, gift.id, part.ordinal, part.id
     """)
 }
 

@@ -53,13 +53,16 @@ pub fn find_unvoided(edit tx: Tx, id: GiftId) -> Gift {
 }
 
 pub fn parts_of(edit tx: Tx, id: GiftId) -> List<Part> {
-  tx.all<Part>("select * from part where gift_id = {id} and cents > 0 order by id")
+  tx.all<Part>("select * from part where gift_id = {id} and cents > 0 order by ordinal, id")
 }
 
+// A part that has no ordinal yet goes after the others.
 pub fn set_part(edit tx: Tx, id: GiftId, donor_id: DonorId, cents: Cents) {
   tx.execute("""
-    insert into part (gift_id, donor_id, cents) values ({id}, {donor_id}, {cents})
-    on conflict (gift_id, donor_id) do update set cents = excluded.cents
+    insert into part (gift_id, donor_id, cents, ordinal)
+    values ({id}, {donor_id}, {cents}, (select count(ordinal) from part where gift_id = {id}))
+    on conflict (gift_id, donor_id)
+    do update set cents = excluded.cents, ordinal = coalesce(part.ordinal, excluded.ordinal)
     """)
 }
 
@@ -153,7 +156,7 @@ fn correct_gift_donor(
 
   // The old part is emptied and not moved, so that its refund tasks stay with the old record.
   tx.execute("update gift set donor_id = {right.id} where id = {id}")
-  tx.execute("update part set cents = 0 where gift_id = {id} and donor_id = {gift.donor_id}")
+  tx.execute("update part set cents = 0, ordinal = null where gift_id = {id} and cents > 0")
   set_part(edit tx, id, right.id, gift.cents)
   recheck.people(edit tx, touched, :corrected_donor)
   with_parts(edit tx, id)

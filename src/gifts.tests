@@ -263,6 +263,20 @@ test "the old record's task can't be paid against the new one's excess, only its
   })
 }
 
+test "a part that's moved to a record which once had the gift by mistake is the later one" {
+  with_namesakes(volunteer => {
+    _ = correct_gift(give(volunteer, 1, 200_000, may_day), 3)
+    enact(propose_merge(volunteer, 1, [2]))
+    _ = created(marry(volunteer, 1, 3))
+    for taker in [2, 1] { reattribute(volunteer, 1, 3, taker, 60_000) }
+    expect parts_shown(1) == [(3, 80_000), (2, 60_000), (1, 60_000)]
+
+    view = volunteer.get("/donors/1")
+    expect view.int_at("gifts.1.donor_id") == 1 and view.int_at("gifts.1.excess_cents") == 20_000
+    expect pay(view.int_at("refunds.0.id"), june_day).status() == 200
+  })
+}
+
 // What another program would write to put the only gift under a record that has no part of it.
 fn direct_correction(donor: Int) -> List<sql.Statement> {
   [

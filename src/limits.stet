@@ -4,10 +4,19 @@ import time { Date }
 import ./values { Cents }
 
 // One part of a gift, less what has been refunded of it.
-pub data Holding is Row { received_on: Date, gift_id: Int, part_id: Int, cents: Cents }
+pub data Holding is Row {
+  received_on: Date,
+  gift_id: Int,
+  ordinal: Int,
+  part_id: Int,
+  cents: Cents,
+}
 
-// Gifts of the same day count in the order that they were entered.
-fn Holding.place(self) -> (Int, Int, Int) { (@received_on.day_number(), @gift_id, @part_id) }
+// Gifts of the same day count in the order that they were entered, and a gift's parts as they were
+// made.
+fn Holding.place(self) -> (Int, Int, Int, Int) {
+  (@received_on.day_number(), @gift_id, @ordinal, @part_id)
+}
 
 // The order that's promised. It doesn't call `place`, so that a slip there can't change the claim.
 spec fn came_first(one: Holding, other: Holding) -> Bool {
@@ -15,7 +24,8 @@ spec fn came_first(one: Holding, other: Holding) -> Bool {
     or (one.received_on == other.received_on and one.gift_id < other.gift_id)
     or (one.received_on == other.received_on
       and one.gift_id == other.gift_id
-      and one.part_id < other.part_id)
+      and (one.ordinal < other.ordinal
+        or (one.ordinal == other.ordinal and one.part_id < other.part_id)))
 }
 
 spec fn total(holdings: [Holding]) -> Int { holdings.sum(holding => holding.cents) }

@@ -3,7 +3,7 @@ fn excesses(gifts: [(Str, Cents)], limit: Cents) -> List<Int> {
   var holdings = List<Holding>()
   for id, (day, cents) in gifts {
     received_on = Date.read(day) else panic("that's a date")
-    holdings.push(Holding { received_on, gift_id: id, part_id: id, cents })
+    holdings.push(Holding { received_on, gift_id: id, ordinal: 0, part_id: id, cents })
   }
 
   assess(holdings, limit).sorted_by(each => each.holding.gift_id).map(each => Int(each.excess))

@@ -22,13 +22,14 @@ pub fn people(edit tx: Tx, person_ids: [DonorId], cause: Cause) {
 // This is enough by itself after a change of limit, since no report shows one.
 pub fn refund_tasks(edit tx: Tx, person_ids: [DonorId]) {
   counted = tx.all<Counted>("""
-    select donor.person_id, gift.election_id, election.limit_cents,
-      gift.received_on, part.gift_id, part.id as part_id, part.cents - part.refunded_cents as cents
+    select donor.person_id, gift.election_id, election.limit_cents, gift.received_on,
+      part.gift_id, part.ordinal, part.id as part_id, part.cents - part.refunded_cents as cents
     from donor
     join part on part.donor_id = donor.id
     join gift on gift.id = part.gift_id
     join election on election.id = gift.election_id
     where donor.person_id = any({person_ids}) and gift.voided_by is null
+      and part.ordinal is not null
     """)
   open = tx.all<Task>("""
     select refund.part_id, refund.cents

@@ -135,7 +135,7 @@ test "a canceled task can't be paid out of what's owed on another gift" {
     latest = give(volunteer, two_gifts(volunteer), 900, "2026-06-01")
     set_limit(1600)
     expect refusal(pay(1, "2026-06-10")) == "409 not_open"
-    expect database_refuses_together("payment_was_owed", [
+    expect database_refuses_together("payment_was_owed_in_order", [
       "update refund set status = 'paid', paid_on = '2026-06-10' where id = 1",
       "update part set refunded_cents = 600 where gift_id = 2",
       "update refund set status = 'canceled' where status = 'open'",
@@ -219,7 +219,7 @@ test "the database won't let a paid refund be erased, repeated or put on another
       "insert into refund (part_id, cents, status, paid_on) values (1, 300, 'paid', '2027-01-21')",
       "update part set refunded_cents = 600",
     ])
-    expect database_refuses_together("payment_was_owed", [
+    expect database_refuses_together("payment_was_owed_in_order", [
       "insert into refund (part_id, cents) values (1, 1)",
       "update refund set status = 'paid', paid_on = '2027-01-21' where status = 'open'",
       "update part set refunded_cents = 301",
