@@ -1,5 +1,6 @@
 import keys
 import sql
+import tasks
 import server/scenarios { TestClient }
 import ./scene {
   add_election, agree, approve, correct_gift, created, database_refuses, database_refuses_together,
@@ -274,6 +275,32 @@ test "a part that's moved to a record which once had the gift by mistake is the 
     view = volunteer.get("/donors/1")
     expect view.int_at("gifts.1.donor_id") == 1 and view.int_at("gifts.1.excess_cents") == 20_000
     expect pay(view.int_at("refunds.0.id"), june_day).status() == 200
+  })
+}
+
+test "after several corrections at once, a gift counts against one donor" {
+  with_namesakes(volunteer => {
+    gift = give(volunteer, 1, 120_000, may_day)
+    _ = tasks.map_index(9, i => { expect correct_gift(gift, i % 3 + 1).status() == 200 })
+
+    holder = volunteer.get("/gifts/{gift}").int_at("donor_id")
+    for donor in 1..=3 {
+      expect may_give(donor) == if donor == holder { 0 } else { 100_000 }
+    }
+
+    expect open_refunds() == [(gift, 20_000)]
+  })
+}
+
+test "of a correction and a refund of one gift at once, just one goes ahead" {
+  payer = each(0, 1)
+  with_namesakes(volunteer => {
+    gift = give(volunteer, 1, 120_000, may_day)
+    statuses = tasks.map_index(2, i => {
+      if i == payer { pay(1, june_day).status() } else { correct_gift(gift, 3).status() }
+    })
+
+    expect statuses.sorted() == [200, 409]
   })
 }
 

@@ -2,8 +2,8 @@
 import tasks
 import server/scenarios { wait }
 import ./scene {
-  approve, created, during_long_change, enter_donor, file_through, give, open_refunds, promise,
-  propose_merge, send_gift, set_limit, test_keys, treasurer, with_campaign,
+  approve, correct_gift, created, during_long_change, enter_donor, file_through, give, open_refunds,
+  promise, propose_merge, send_gift, set_limit, test_keys, treasurer, with_campaign,
 }
 
 with scenarios
@@ -39,6 +39,24 @@ test "a merge is saved with its refund task and its amendments, or not at all" {
     people = volunteer.get("/donors").int_at("items.size")
     entries = volunteer.get("/reports/1/amendments").int_at("items.size")
     expect (people, open_refunds().size, entries) == if is_merged { (1, 1, 2) } else { (2, 0, 0) }
+  })
+}
+
+test "a correction is saved with its refund tasks and its amendments, or not at all" {
+  set_time_limit(5m)
+  with_campaign(volunteer => {
+    (ann, cy) = (enter_donor(volunteer, "Ann"), enter_donor(volunteer, "Cy"))
+    gift = give(volunteer, ann, 1200, "2027-01-10")
+    _ = created(file_through("2027-01-31"))
+    reply = simulate(() => correct_gift(gift, cy))
+    wait(1m)
+
+    holder = volunteer.get("/gifts/{gift}").int_at("donor_id")
+    if reply.end is :status(200) { expect holder == cy }
+    expect volunteer.get("/refunds?status=open").int_at("items.0.person_id") == holder
+
+    entries = volunteer.get("/reports/1/amendments").int_at("items.size")
+    expect entries == if holder == cy { 2 } else { 0 }
   })
 }
 

@@ -23,7 +23,7 @@ pub data Repayment {
 
 pub data Pledge { id: Int, donor: Int, election: Int, cents: Int, is_canceled: Bool = false }
 
-// A gift that names a pledge, as it was entered.
+// A gift that names a pledge, as it was entered or corrected.
 pub data Installment { pledge: Int, gift: Int, donor: Int, cents: Int }
 
 pub data Details is Json {
@@ -62,6 +62,7 @@ pub data Model {
   repayments: List<Repayment> = [],
   pledges: List<Pledge> = [],
   installments: List<Installment> = [],
+  reattributed: Set<Int> = Set(),
 }
 
 pub fn Model.person(self, donor: Int) -> Int { @person(@merged_into.get(donor) else return donor) }
@@ -138,6 +139,7 @@ pub fn Model.apply(edit self, change: Change) {
     :separation(donor, _) => _ = @merged_into.swap_remove(donor)
     :move(gift, from, to, cents) => {
       giver = @find_share(gift, from) else panic("the change has no conflict")
+      @reattributed.add(gift)
       @shares[giver].cents -= cents
       match @find_share(gift, to) {
         some(taker) => @shares[taker].cents += cents
@@ -145,6 +147,21 @@ pub fn Model.apply(edit self, change: Change) {
       }
     }
   }
+}
+
+// Returns the code of any refusal. A correction leaves no trace of the record that had the gift.
+pub fn Model.correct(edit self, gift: Int, donor: Int) -> Literal? {
+  at = @shares.find_where(share => share.gift == gift) else return "void"
+  if @repayments.any(paid => paid.gift == gift) { return "refunded" }
+  if @reattributed.has(gift) { return "reattributed" }
+  if @are_married(@shares[at].donor, donor) { return "needs_agreement" }
+
+  @shares[at].donor = donor
+  for edit paid in @installments {
+    if paid.gift == gift { paid.donor = donor }
+  }
+
+  none
 }
 
 pub fn Model.shares_of(self, person: Int) -> List<Share> {

@@ -10,9 +10,10 @@ import ./model {
   donor_count, election_count, in_report_order, january,
 }
 import ./scene {
-  add_election, agree, approve, created, distinguish, enact, enter_donor, file_through, marry,
-  open_refunds, paths_in, pay, preview, promise, propose_merge, propose_move, propose_separation,
-  refusal, send_gift, set_limit, test_keys, treasurer, with_campaign,
+  add_election, agree, approve, correct_gift, created, distinguish, enact, enter_donor,
+  file_through, marry, open_refunds, parts_shown, paths_in, pay, preview, promise, propose_merge,
+  propose_move, propose_separation, refusal, send_gift, set_limit, test_keys, treasurer,
+  with_campaign,
 }
 
 with scenarios
@@ -319,6 +320,15 @@ fn Run.void_gift(edit self) {
   if not is_refunded { @model.shares.retain(share => share.gift != gift) }
 }
 
+fn Run.correct_donor_of(edit self, gift: Int) {
+  donor = @any_donor()
+  reply = correct_gift(gift, donor)
+  match @model.correct(gift, donor) {
+    some(code) => expect refusal(reply) == "409 {code}"
+    none => expect reply.int_at("donor_id") == donor
+  }
+}
+
 fn Run.change_limit(edit self) {
   (election, limit) = (@any_election(), @between(0, 2000))
   set_limit(limit, election)
@@ -532,6 +542,40 @@ test "as people are merged, separated and told apart, the duplicates agree with 
         expect volunteer.get("/donors/{one}").int_at("id")
           != volunteer.get("/donors/{other}").int_at("id")
       }
+    }
+  })
+}
+
+test "whatever follows, a corrected gift is as if it had been entered under its new record" {
+  set_time_limit(5m)
+  (seed, gift_count) = (each(1..=8), 8)
+  with_campaign(volunteer => {
+    var run = start_run(volunteer, seed)
+    run.make_pledge()
+    for _ in 0..gift_count { run.give_toward_pledge() }
+    while run.model.shares.size < gift_count { run.give_unpledged() }
+    for _ in 0..100 {
+      match run.between(1, 30) {
+        1..=12 => run.correct_donor_of(run.between(1, gift_count))
+        13..=14 => run.merge_some()
+        15..=16 => run.separate_one()
+        17..=21 => run.move_part()
+        22..=23 => run.take_up_proposal()
+        24 => run.pay_recent_task()
+        25 => run.void_gift()
+        26 => run.change_limit()
+        27 => run.correct_details()
+        28 => run.marry_two()
+        29 => run.remove_marriage()
+        else => run.file_report()
+      }
+
+      run.compare()
+    }
+
+    for gift, shares in run.model.shares.group_by(share => share.gift) {
+      expect parts_shown(gift)
+        == shares.filter(share => share.cents > 0).map(share => (share.donor, share.cents))
     }
   })
 }

@@ -77,6 +77,7 @@ def run_campaign(volunteers):
     assert sum(person["excess_cents"] for person in preview["before"]) == (GIFTS - DONORS) * CENTS
     assert [person["excess_cents"] for person in preview["after"]] == [(GIFTS - 1) * CENTS]
     call(f"/proposals/{merge['id']}/approve", method="POST")
+    call(f"/gifts/{gifts[0]['id']}/donor", {"donor_id": donors[-1]}, method="PUT")  # Within one person.
     in_order = [gift["id"] for gift in sorted(gifts, key=lambda g: (g["received_on"], g["id"]))]
     tasks = all_pages("/refunds", "status=open")
     assert sorted(task["gift_id"] for task in tasks) == sorted(in_order[1:])

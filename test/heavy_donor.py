@@ -77,6 +77,8 @@ def run_campaign():
     assert paid["id"] == task["id"]
     assert paid["paid_to"] == {"name": "𠮟" * 300, "address": LONGEST["address"]}
     assert entries_made("/gifts/1/void", method="POST") == 1
+    for donor in [other, heavy]:
+        assert entries_made("/gifts/2/donor", {"donor_id": donor}, method="PUT") == 2
 
     call("/marriages", {"donor_id": heavy, "spouse_id": other})
     move = propose(kind="reattribution", gift_id=GIFTS, from_id=heavy, to_id=other, cents=1)
