@@ -13,6 +13,9 @@
 //   keeps a paid task as it is, and refuses a payment of more than is owed on its part.
 // - Part of a gift moves to a spouse who hasn't agreed. `parts.after` is proved to refuse, and the
 //   database holds each part to what agreed and approved proposals have moved.
+//   `correct_gift_donor` refuses a spouse, and so does the database.
+// - A corrected gift counts twice or against its old donor, or its amount, date or election
+//   changes. The database holds all of it to its new donor's part, and lets nothing else be edited.
 // - A record is counted with the wrong person. The database refuses a link that wasn't approved, a
 //   loop, and a kept record that isn't the end of its chain.
 // - Two records that are recorded as different become one person. `Merge.verify` refuses, and so
@@ -27,7 +30,7 @@
 // - A filed report is out of date and no amendment says so. `recheck.people` compares the two, and
 //   records the difference. The database refuses to commit while any is left.
 // - A volunteer puts a reported gift in another name. Only `correct_donor` changes a name, and it
-//   refuses. Merges, separations and reattributions all need a treasurer.
+//   refuses. Merges, separations, reattributions and a gift's correction all need a treasurer.
 // - Two changes each miss what the other did. A route that writes has to take a `Worker` or a
 //   `Treasurer`, and admitting either takes the register's one lock.
 // - A change is saved under a token that has been ended. Admitting either of those looks the token
