@@ -23,9 +23,9 @@ is first, and the limit is $1,000.
 
 1. **A gift can reach a spouse without their agreement.** Ann and Bo are married, and Ann gives $1,500.
    Correcting it to Bo gets 409 `needs_agreement`. Correcting it to anyone else and then to Bo works, and
-   leaves no record of who did it. A correction that's made before the marriage is recorded works too, and
-   undoing it afterward gets the 409. Should corrections be recorded, and is the refusal wanted? It's the
-   open question in NOTES.md.
+   the register doesn't say who did it. A correction that's made before the marriage is recorded works too,
+   and undoing it afterward gets the 409. Should corrections have an author, and is the refusal wanted?
+   That last is the open question in NOTES.md.
 2. **After a mistaken merge, a refund is credited to someone who never got it.** Al gives $800, and Alan
    later gives $500. Merge Alan into Al, pay the $300 task, which goes to Al, and separate them. The report
    says that Alan was refunded $300, and he may give $800 more, which would make $1,300 of his own money.
@@ -47,5 +47,5 @@ is first, and the limit is $1,000.
    apostrophe. And with no addresses, "Ann Lee III" does match "Ann Cole III". A pair was also on neither
    of two pages, when gifts between the two requests put it $800 over. Should the rule be wider?
 8. **A person with thousands of records holds up everyone's changes.** With 3,000 "Anonymous" records of
-   one gift each, merged into one, a merge took up to 12 s, where 1,000 took 1 s. So did a volunteer's
-   `PATCH` that changed nothing. Would a campaign keep such a person?
+   one gift each, merged into one, a merge took up to 12 s, where 1,000 took 1 s. A volunteer's `PATCH`
+   that changed nothing also took 12 s. Would a campaign keep such a person?
