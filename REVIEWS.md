@@ -1,5 +1,50 @@
 # Reviews
 
+## 2027-01-08, a second review, of 15cdc0e
+
+**One bug was found.**
+
+### Bug: lowering a limit can take minutes, or fail every time, and other changes get 503 meanwhile
+**Input.** A new database as `stet run` makes it, on Postgres 15 with autovacuum on, and four cores.
+1. Add an election with a limit of $1,000, and 30,000 donors who each give $500.
+2. Mistype the limit as $10, with `PUT /elections/1/limit` and `{"limit_cents": 1000}`. Put it back to $1,000.
+3. Leave the server idle for 130 s. This step is needed: without it, the next takes 4 s.
+4. Set the limit to $400. Five seconds later, send `POST /donors`.
+
+**Right answer.** 200 and 30,000 open tasks of $100, in about 4 s, as step 2 took to open as many. README.md
+gives 21 s for a limit that puts everyone in excess, with five times as many gifts. The donor is then added.
+
+**What it did.** Step 4 took 258 s, and 141 s in another run. Its tasks were right, and a read was answered,
+but the new donor got 503 after 30 s. With 60,000 donors, step 4 got 503 after 301 s and saved nothing, and
+so did a retry a minute later. So the treasurer couldn't set that limit, though step 2 took 7 s each way.
+
+It needs no mistyped limit. Each of these made step 4 slow too, in place of steps 2 and 3:
+- 500 of the 30,000 give another $600, their $100 tasks are all paid, and the server is idle for 130 s.
+  It took 145 s, and 147 s in another run. With 100 in place of 500, it took 5 s.
+- There are 150,000 donors, of whom 50,000 gave $1,000. Set the limit to $900, wait 75 s, pay 4,500 of the
+  tasks, and wait 75 s. It took 229 s.
+
+The run of 258 s used only the API. The others loaded their first donors and gifts through psql, and analyzed
+`donor`, `gift` and `part`. The run of 145 s had the machine to itself, and the other slow ones ran up to
+three at a time.
+
+### What else was tried, and held
+All of it ran against the built program, and was chosen as what the review below left out.
+- 30 random histories, begun on the builds of fb185e0, a431be7 and ec20fca. After the upgrade, and again after
+  `pg_dump` and a restore, gifts, tasks, proposals, reports and donors' views read the same, and changes went on.
+- 600 gifts, retried under their keys while the database's connections were cut eight times, which left 600.
+  Hanging up on a report and on a limit, and sending each again. Repeats under a key after a deletion.
+- Dates in the years 0 to 9999, pages of one item, NUL and wildcards in a search, and misspelled fields.
+- 150,000 gifts with 36 reports, 4,000 each of merges, marriages and distinctions, 1,500 reattributions and
+  2,000 payments. Only a change of limit was slow, at 87 s. Crowds of searches and of lists of duplicates.
+- A chain of 199 merges that was cut in the middle, and one donor with 20,000 reported gifts.
+
+### For the owner to decide
+1. **A filter that doesn't exist is ignored.** `GET /refunds?donor_id=1` gets 200 with everyone's tasks, though
+   `/duplicates` takes that filter, and an unknown field in a body gets 400. Should it be refused too?
+2. **A gift's year can be far in the past.** One dated 0026-05-01 is accepted and reported. It counts as
+   earlier than the donor's real gifts, so the excess falls on those. Should there be an earliest date?
+
 ## 2027-01-08, of c3aadd2
 
 **No bug was found.**
