@@ -6,7 +6,7 @@ import ./scene {
   add_election, agree, approve, correct_gift, created, database_refuses, database_refuses_together,
   enact, enter_donor, entries, file_through, give, marry, open_refunds, parts_shown, pay, promise,
   propose_merge, propose_move, propose_separation, reattribute, refusal, send_gift, set_limit,
-  test_keys, treasurer, with_campaign,
+  test_keys, treasurer, with_campaign, with_three_donors,
 }
 
 with scenarios
@@ -236,6 +236,40 @@ test "a correction can't move a gift to a spouse, under any of either's records"
 
     set_limit(120_000)  // An open task on the emptied part would break another rule first.
     expect database_refuses_together("gift_is_not_corrected_to_spouse", direct_correction(to))
+  })
+}
+
+test "a gift can't reach a spouse by way of a third person, but can go back" {
+  with_three_donors(volunteer => {
+    _ = (created(marry(volunteer, 1, 2)), give(volunteer, 1, 150_000, may_day))
+    expect correct_gift(1, 3).status() == 200
+
+    refused = correct_gift(1, 2)
+    expect refused.status() == 409 and refused.text_at("code") == "needs_agreement"
+    expect open_refunds() == [(1, 50_000)]
+    expect volunteer.get("/refunds?status=open").int_at("items.0.person_id") == 3
+    expect correct_gift(1, 1).status() == 200
+  })
+}
+
+test "every record that has had a gift counts, under the marriages that are recorded now" {
+  with_three_donors(volunteer => {
+    _ = (created(marry(volunteer, 1, 2)), give(volunteer, 3, 10_000, may_day))
+    for donor in [1, 3] { expect correct_gift(1, donor).status() == 200 }
+    expect refusal(correct_gift(1, 2)) == "409 needs_agreement"
+
+    expect treasurer().delete("/marriages/1").status() == 204
+    expect correct_gift(1, 2).status() == 200
+
+    _ = created(marry(volunteer, 1, 2))
+    before = volunteer.get("/gifts/1").body
+    expect correct_gift(1, 2).body == before
+    expect refusal(correct_gift(1, 1)) == "409 needs_agreement"
+    expect volunteer.get("/gifts/1").body == before
+
+    // This doesn't move it to another person.
+    enact(propose_merge(volunteer, 2, [3]))
+    expect correct_gift(1, 3).status() == 200
   })
 }
 

@@ -41,6 +41,16 @@ pub fn with_campaign(scene: fn(TestClient)) {
   })
 }
 
+// The limit is $1,000. Record 1 is Ann Lee of 1 Elm St, record 2 is Bob Lee and record 3 is Cy Fox.
+pub fn with_three_donors(scene: fn(TestClient)) {
+  with_campaign(volunteer => {
+    set_limit(100_000)
+    _ = created(volunteer.post("/donors", `{"name":"Ann Lee","address":"1 Elm St"}`))
+    _ = (enter_donor(volunteer, "Bob Lee"), enter_donor(volunteer, "Cy Fox"))
+    scene(volunteer)
+  })
+}
+
 // Returns the id of what the request added.
 pub fn created(reply: Reply) -> Int {
   expect reply.status() == 201
