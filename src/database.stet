@@ -540,5 +540,24 @@ pub Migrations is db.Schema {
         """,
     ),
     db_rules.drop("payment_was_owed"),
+    // A gift keeps a part for each record that it has ever been under.
+    db_rules.on_update(
+      "gift_never_reaches_spouse",
+      "gift",
+      """
+        new.donor_id = old.donor_id
+        or (select person_id from donor where id = new.donor_id)
+          = (select person_id from donor where id = old.donor_id)
+        or not exists (
+          select 1 from part
+          join donor holder on holder.id = part.donor_id
+          join donor own on own.person_id = holder.person_id
+          join marriage on marriage.donor_id = own.id or marriage.spouse_id = own.id
+          join donor other on other.id in (marriage.donor_id, marriage.spouse_id)
+          where part.gift_id = new.id and other.id <> own.id
+            and other.person_id = (select person_id from donor where id = new.donor_id))
+        """,
+    ),
+    db_rules.drop("gift_is_not_corrected_to_spouse"),
   ]
 }

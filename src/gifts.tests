@@ -235,7 +235,7 @@ test "a correction can't move a gift to a spouse, under any of either's records"
     expect parts_shown(1) == [(from, 120_000)] and open_refunds() == [(1, 20_000)]
 
     set_limit(120_000)  // An open task on the emptied part would break another rule first.
-    expect database_refuses_together("gift_is_not_corrected_to_spouse", direct_correction(to))
+    expect database_refuses_together("gift_never_reaches_spouse", direct_correction(to))
   })
 }
 
@@ -270,6 +270,26 @@ test "every record that has had a gift counts, under the marriages that are reco
     // This doesn't move it to another person.
     enact(propose_merge(volunteer, 2, [3]))
     expect correct_gift(1, 3).status() == 200
+  })
+}
+
+test "no series of corrections puts one gift in the names of both spouses" {
+  giver = each(1..=4)
+  with_three_donors(volunteer => {
+    _ = (enter_donor(volunteer, "Annie Lee"), created(marry(volunteer, 4, 2)))
+    enact(propose_merge(volunteer, 1, [4]))
+
+    // Each series' digits in base 4 are the records that it tries, after the one that gave.
+    for series in 0..64 {
+      var holders: List<Int> = [giver]
+      gift = give(volunteer, holders[0], 1, may_day)
+      for donor in [series / 16 + 1, series / 4 % 4 + 1, series % 4 + 1] {
+        expect correct_gift(gift, donor).status() is 200 | 409
+        holders.push(volunteer.get("/gifts/{gift}").int_at("donor_id"))
+      }
+
+      expect not (holders.has(2) and (holders.has(1) or holders.has(4)))
+    }
   })
 }
 
@@ -357,6 +377,17 @@ test "the database refuses a correction that counts a gift twice, or follows a r
 
     reattribute(volunteer, 1, 3, 1, 20_000)
     expect database_refuses_together("reattributed_gift_keeps_donor", direct_correction(2))
+  })
+}
+
+test "the database refuses a correction to the spouse of anyone who has had the gift" {
+  with_three_donors(volunteer => {
+    _ = (created(marry(volunteer, 1, 2)), correct_gift(give(volunteer, 1, 100, may_day), 3))
+    expect database_refuses_together("gift_never_reaches_spouse", [
+      "update gift set donor_id = 2",
+      "update part set cents = 0",
+      "insert into part (gift_id, donor_id, cents) values (1, 2, 100)",
+    ])
   })
 }
 

@@ -63,6 +63,7 @@ pub data Model {
   pledges: List<Pledge> = [],
   installments: List<Installment> = [],
   reattributed: Set<Int> = Set(),
+  past_donors: Map<Int, List<Int>> = Map(),  // The records that each gift was corrected away from.
 }
 
 pub fn Model.person(self, donor: Int) -> Int { @person(@merged_into.get(donor) else return donor) }
@@ -149,13 +150,19 @@ pub fn Model.apply(edit self, change: Change) {
   }
 }
 
-// Returns the code of any refusal. A correction leaves no trace of the record that had the gift.
+// Returns the code of any refusal. A correction leaves no share under the record that had the gift.
 pub fn Model.correct(edit self, gift: Int, donor: Int) -> Literal? {
   at = @shares.find_where(share => share.gift == gift) else return "void"
   if @repayments.any(paid => paid.gift == gift) { return "refunded" }
   if @reattributed.has(gift) { return "reattributed" }
-  if @are_married(@shares[at].donor, donor) { return "needs_agreement" }
 
+  ever_under = (@past_donors.get(gift) else []) + [@shares[at].donor]
+  if @person(donor) != @person(@shares[at].donor)
+      and ever_under.any(holder => @are_married(holder, donor)) {
+    return "needs_agreement"
+  }
+
+  @past_donors[gift] = ever_under
   @shares[at].donor = donor
   for edit paid in @installments {
     if paid.gift == gift { paid.donor = donor }
