@@ -1,8 +1,7 @@
 # Notes
 
 ## Open questions about the spec
-- Should a gift that was entered under the wrong spouse be correctable without the other's agreement?
-  That would break rule 4, so for now it's refused, and the gift has to be reattributed.
+None.
 
 ## Rules that must always hold
 1. The attributed parts of a gift total its amount, to the cent.
@@ -26,6 +25,7 @@
     changes nothing.
 16. A corrected gift counts once, against its new donor's allowance alone.
 17. A correction never changes a gift's amount, date or election.
+18. No series of corrections takes a gift from a person to their recorded spouse.
 
 ## Other rules
 - A limit covers one person's gifts to one election, including those already entered.
@@ -82,8 +82,11 @@
   records are one person's. One of those can be paid only if that record is again owed as much of the gift.
 - Correcting a gift's donor gets, in this order: 404 for an unknown gift or record, 409 `void`, 409
   `refunded` if any of it has been, 409 `reattributed` if it has had one approved, even one that was moved
-  back, and 409 `needs_agreement` if its person is then married to the new record's. An agreement covers
-  only its own reattribution. If none of those applies, naming the gift's own record changes nothing.
+  back, and 409 `needs_agreement` if it would move to another person, who is then married to the person of
+  any record that it has ever been under. An agreement covers only its own reattribution. If none of those
+  applies, naming the gift's own record changes nothing.
+- A gift that was entered under the wrong spouse is reattributed, and not corrected. One that has already
+  been corrected to a spouse stays where it is.
 - A pledge uses none of the allowance. A gift that names it pays it by the gift's whole amount, whatever
   is later refunded or moved, for as long as both are under one person and the gift isn't void.
 - A canceled pledge stays canceled, though a gift may still name it.

@@ -128,6 +128,16 @@ fn was_reattributed(edit tx: Tx, id: GiftId) -> Bool {
     """))
 }
 
+// Whether that person is now married to anyone with a record that the gift has ever been under.
+// Each of those records still has a part of it, if only an empty one.
+fn was_under_spouse(edit tx: Tx, id: GiftId, person_id: DonorId) -> Bool {
+  holders = tx.all<DonorId>("""
+    select donor.person_id from part join donor on donor.id = part.donor_id
+    where part.gift_id = {id}
+    """)
+  marriages.spouses_of(edit tx, [person_id]).any(spouse => holders.has(spouse.person_id))
+}
+
 data Correction is Json { donor_id: DonorId }
 
 // For a gift that was entered under the wrong record.
@@ -146,8 +156,8 @@ fn correct_gift_donor(
 
   if right.id == gift.donor_id { return with_parts(edit tx, id) }
 
-  touched = [donors.find(edit tx, gift.donor_id).person_id, right.person_id]
-  if marriages.has_couple(edit tx, touched) {
+  wrong = donors.find(edit tx, gift.donor_id)
+  if right.person_id != wrong.person_id and was_under_spouse(edit tx, id, right.person_id) {
     fail error.conflict(
       "A gift moves to a spouse only by a reattribution that they've agreed to.",
       code: "needs_agreement",
@@ -158,6 +168,6 @@ fn correct_gift_donor(
   tx.execute("update gift set donor_id = {right.id} where id = {id}")
   tx.execute("update part set cents = 0, ordinal = null where gift_id = {id} and cents > 0")
   set_part(edit tx, id, right.id, gift.cents)
-  recheck.people(edit tx, touched, :corrected_donor)
+  recheck.people(edit tx, [wrong.person_id, right.person_id], :corrected_donor)
   with_parts(edit tx, id)
 }

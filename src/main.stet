@@ -13,7 +13,8 @@
 //   keeps a paid task as it is, and refuses a payment of more than is owed on its part.
 // - Part of a gift moves to a spouse who hasn't agreed. `parts.after` is proved to refuse, and the
 //   database holds each part to what agreed and approved proposals have moved.
-//   `correct_gift_donor` refuses a spouse, and so does the database.
+//   `correct_gift_donor` refuses the spouse of anyone who has had the gift, and so does the
+//   database.
 // - A corrected gift counts twice or against its old donor, or its amount, date or election
 //   changes. The database holds all of it to its new donor's part, and lets nothing else be edited.
 // - A record is counted with the wrong person. The database refuses a link that wasn't approved, a
