@@ -1,0 +1,138 @@
+#!/usr/bin/env python3
+"""Opens and cancels many refund tasks at once, after each kind of history.
+
+The database plans by its last statistics, and one change can put those far out of date. Whatever they say,
+a change has to read only a few rows for each gift. This counts rows, since seconds depend on the machine.
+"""
+import json
+import os
+import subprocess
+import time
+import urllib.request
+
+TOKEN = "the-treasurers-token-for-this-test"
+DONORS = 2000
+EARLIER_TASKS = 1000
+MOST_ROWS_READ = 800  # For each donor, in all. One change that read every task for each gift would add 2,000.
+
+# What had become of the earlier tasks when the statistics were gathered.
+HISTORIES = {
+    "none": None,
+    "open": "select",
+    "canceled": "update election set limit_cents = 1000 where id = 2; update refund set status = 'canceled'",
+    "paid": """
+        update refund set status = 'paid', paid_on = '2024-01-20', paid_by = 1;
+        update part set refunded_cents = refund.cents from refund where refund.part_id = part.id
+        """,
+}
+
+
+def call(path, body=None, method=None):
+    request = urllib.request.Request(
+        os.environ["URL"] + path,
+        data=None if body is None else json.dumps(body).encode(),
+        headers={"Authorization": f"Bearer {TOKEN}", "Content-Type": "application/json"},
+        method=method,
+    )
+    with urllib.request.urlopen(request, timeout=120) as reply:
+        return json.load(reply)
+
+
+def sql(statement):
+    return subprocess.check_output(["psql", "-XAtc", statement, os.environ["DATABASE_URL"]], text=True)
+
+
+def wait_until_up():
+    for _ in range(300):
+        try:
+            return call("/elections")
+        except OSError:
+            time.sleep(0.1)
+    raise SystemExit("the server didn't start")
+
+
+def enter_gifts(count, donor, election, cents):
+    """`donor` is SQL, in which n is the gift's number."""
+    sql(f"""
+        with entered as (
+          insert into gift (donor_id, election_id, received_on, cents, entered_by)
+          select {donor}, {election}, '2024-01-10', {cents}, 1 from generate_series(1, {count}) n
+          returning *)
+        insert into part (gift_id, donor_id, cents) select id, donor_id, cents from entered;
+        analyze gift, part
+        """)
+
+
+def set_limit(election, cents):
+    call(f"/elections/{election}/limit", {"limit_cents": cents}, method="PUT")
+
+
+def enact(**change):
+    call(f"/proposals/{call('/proposals', change)['id']}/approve", method="POST")
+
+
+def open_tasks(election):
+    return int(sql(f"""
+        select count(*) from part
+        where (select election_id from gift where id = gift_id) = {election}
+          and (select bool_or(status = 'open') from refund where part_id = part.id)
+        """))
+
+
+def run_campaign(history):
+    sql("alter table refund set (autovacuum_enabled = off)")
+    sql(f"insert into donor (name) select 'Donor' from generate_series(1, {DONORS}); analyze donor")
+    for name, limit in [("Primary", 1000), ("Earlier", 1000), ("Runoff", DONORS)]:
+        call("/elections", {"name": name, "limit_cents": limit})
+    enter_gifts(DONORS, "n", election=1, cents=500)
+    enter_gifts(EARLIER_TASKS, "n", election=2, cents=1000)
+    enter_gifts(1, "2", election=3, cents=DONORS)
+    enter_gifts(DONORS, "1", election=3, cents=1)  # Merging 1 and 2 gives each of these a task.
+    if history is not None:
+        set_limit(2, 900)
+        sql(history)
+    sql("vacuum analyze refund, unchecked_person")
+
+    for limit, tasks in [(400, DONORS), (300, DONORS), (1000, 0)]:
+        set_limit(1, limit)
+        assert open_tasks(1) == tasks
+
+    enact(kind="merge", keep_id=1, duplicate_ids=[2])
+    assert call("/donors/1")["allowances"][2]["excess_cents"] == DONORS
+    enact(kind="separation", donor_id=2, from_id=1)
+    assert open_tasks(3) == 0
+
+
+def rows_read():
+    # A connection reports its counts as it closes.
+    others = """
+        select count(*) from pg_stat_activity
+        where datname = current_database() and backend_type = 'client backend' and pid <> pg_backend_pid()
+        """
+    while int(sql(others)) > 0:
+        time.sleep(0.1)
+    return int(sql("""
+        select (select sum(seq_tup_read) from pg_stat_user_tables where schemaname = current_schema())
+          + (select sum(idx_tup_read) from pg_stat_user_indexes where schemaname = current_schema())
+        """))
+
+
+def rows_per_donor(name, history):
+    """Each history has a new register, in a schema of its own."""
+    sql(f"create schema after_{name}")
+    url = os.environ["DATABASE_URL"]
+    url += f"{'&' if '?' in url else '?'}schema=after_{name}"
+    server = subprocess.Popen([os.environ["PROGRAM"]], env={**os.environ, "ADMIN_TOKEN": TOKEN, "DATABASE_URL": url})
+    os.environ["PGOPTIONS"] = f"-c search_path=after_{name}"
+    try:
+        wait_until_up()
+        run_campaign(history)
+    finally:
+        server.terminate()
+        server.wait()
+    return rows_read() // DONORS
+
+
+counts = {name: rows_per_donor(name, history) for name, history in HISTORIES.items()}
+print(f"rows read for each donor: {counts}")
+assert max(counts.values()) <= MOST_ROWS_READ
