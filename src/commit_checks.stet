@@ -254,3 +254,30 @@ pub const check_tasks_by_ordinal = db.step(
     where tasked <> least(held, greatest(excess - held_of_later, 0))
     """,
 )
+
+// The same again, but each part's task is looked up by itself, whatever the statistics say.
+pub const check_tasks_part_by_part = db.step(
+  "check_tasks_part_by_part",
+  """
+    create or replace view wrong_task as
+    select person_id, election_id, part_id
+    from (
+      select donor.person_id, gift.election_id, part.id as part_id, held,
+        coalesce((select cents from refund where part_id = part.id and status = 'open'), 0)
+          as tasked,
+        sum(held) over allowance - election.limit_cents as excess,
+        sum(held) over (
+          allowance order by gift.received_on desc, gift.id desc, part.ordinal desc, part.id desc
+        ) - held as held_of_later
+      from donor
+      join part on part.donor_id = donor.id
+      join gift on gift.id = part.gift_id
+      join election on election.id = gift.election_id
+      cross join lateral (
+        select case when gift.voided_by is null then part.cents - part.refunded_cents else 0 end
+      ) holding (held)
+      window allowance as (partition by donor.person_id, gift.election_id)
+    ) counted
+    where tasked <> least(held, greatest(excess - held_of_later, 0))
+    """,
+)

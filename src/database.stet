@@ -559,5 +559,19 @@ pub Migrations is db.Schema {
         """,
     ),
     db_rules.drop("gift_is_not_corrected_to_spouse"),
+    // One change can open thousands of tasks while the statistics still say that none is open.
+    // Postgres would then look for each part's task among all the open ones, if an index let it.
+    // So this one is in a collation that only the list of tasks asks for.
+    db.step(
+      "index_refunds_for_list",
+      `create index concurrently if not exists refund_list on refund (status collate "C", id)`,
+    ),
+    db.step("unindex_refunds_by_status", "drop index concurrently if exists refund_status_id_idx"),
+    // So that refunds_fit_part needn't read a part's canceled tasks, which pile up.
+    db.step(
+      "index_paid_refunds",
+      "create index concurrently if not exists paid_refund on refund (part_id) where status = 'paid'",
+    ),
+    commit_checks.check_tasks_part_by_part,
   ]
 }

@@ -14,6 +14,7 @@ import ./ids { DonorId, ElectionId, GiftId }
 import ./limits
 import ./marriages { Spouse }
 import ./pledges { Pledge }
+import ./recheck { task_on_part }
 import ./refunds { Refund }
 import ./values { Cents }
 
@@ -45,11 +46,10 @@ data Given is Json, Row {
 fn given_by(edit tx: Tx, person_id: DonorId) -> List<Given> {
   tx.all<Given>("""
     select part.*, gift.election_id, gift.received_on, gift.cents as whole_gift_cents,
-      coalesce(refund.cents, 0) as excess_cents
+      coalesce(({task_on_part}), 0) as excess_cents
     from donor
     join part on part.donor_id = donor.id
     join gift on gift.id = part.gift_id
-    left join refund on refund.part_id = part.id and refund.status = 'open'
     where donor.person_id = {person_id} and part.cents > 0 and gift.voided_by is null
     order by gift.received_on, gift.id, part.ordinal, part.id
     """)

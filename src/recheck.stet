@@ -13,6 +13,12 @@ data Allowance is Row { person_id: DonorId, election_id: ElectionId, limit_cents
 data Counted is Row { against: Allowance, holding: Holding }
 data Task is Row { part_id: Int, cents: Cents }
 
+// The open task of the enclosing query's `part`. The limit keeps Postgres from making this a join,
+// which it would begin by reading every open task, if its statistics said that there were few.
+pub const task_on_part: Sql = """
+  select refund.cents from refund where refund.part_id = part.id and refund.status = 'open' limit 1
+  """
+
 // Takes the ids of the people whom a change has touched, as they are after it.
 pub fn people(edit tx: Tx, person_ids: [DonorId], cause: Cause) {
   refund_tasks(edit tx, person_ids)
@@ -32,10 +38,10 @@ pub fn refund_tasks(edit tx: Tx, person_ids: [DonorId]) {
       and part.ordinal is not null
     """)
   open = tx.all<Task>("""
-    select refund.part_id, refund.cents
+    select part.id as part_id, task.cents
     from donor
     join part on part.donor_id = donor.id
-    join refund on refund.part_id = part.id and refund.status = 'open'
+    cross join lateral ({task_on_part}) task
     where donor.person_id = any({person_ids})
     """)
 

@@ -60,7 +60,9 @@ data Filter is http.Query { status: Status? = none }
 
 fn list_refunds(_: Reader, filter: Filter, paging: Paging) -> Page<Refund> {
   var wanted = rows()
-  if filter.status is some(status) { wanted = wanted.where("status = {status}") }
+
+  // The collation is that of the index `refund_list`.
+  if filter.status is some(status) { wanted = wanted.where("status collate \"C\" = {status}") }
   db.page<Refund>(wanted, "id", paging.page())
 }
 

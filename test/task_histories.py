@@ -93,6 +93,10 @@ def run_campaign(history):
         sql(history)
     sql("vacuum analyze refund, unchecked_person")
 
+    for _ in range(30):  # Enough for the database to keep the plans that it makes for small changes.
+        gift = call("/gifts", {"donor_id": 3, "election_id": 3, "received_on": "2024-01-10", "cents": DONORS + 1})
+        call(f"/gifts/{gift['id']}/void", method="POST")
+
     for limit, tasks in [(400, DONORS), (300, DONORS), (1000, 0)]:
         set_limit(1, limit)
         assert open_tasks(1) == tasks
