@@ -3,8 +3,8 @@ import keys
 import server/scenarios { Reply, TestClient }
 import ./scene {
   created, during_long_change, enact, enter_donor, entries, file_through, found_by, give, marry,
-  new_deputy, propose_merge, propose_separation, reattribute, refusal, test_keys, treasurer,
-  with_campaign,
+  new_deputy, pay, propose_merge, propose_separation, reattribute, refusal, test_keys, treasurer,
+  with_campaign, with_three_donors,
 }
 
 with scenarios
@@ -134,5 +134,44 @@ test "a volunteer's change of name that waits behind a report is refused" {
 
     expect statuses == if filer == 0 { [201, 403] } else { [200, 201] }
     expect entries(1) == []
+  })
+}
+
+test "while a refund is owed, only a treasurer may change who it goes to" {
+  with_three_donors(volunteer => {
+    _ = give(volunteer, 1, 150_000, "2026-05-01")
+    before = volunteer.get("/donors/1").body
+    for body in [
+      `{"name":"Vic Tor"}`,
+      `{"address":"9 Pine St","employer":"Acme"}`,
+      `{"address":null}`,
+    ] {
+      expect refusal(volunteer.patch("/donors/1", body)) == "403 needs_treasurer"
+    }
+
+    expect volunteer.get("/donors/1").body == before
+    same = `{"name":"Ann Lee","address":"1 Elm St","employer":"Acme"}`
+    expect volunteer.patch("/donors/1", same).text_at("employer") == "Acme"
+
+    _ = created(file_through("2026-05-31"))
+    expect refusal(rename(volunteer, 1, "Vic Tor")) == "403 name_is_reported"
+
+    expect treasurer().patch("/donors/1", `{"address":"2 Oak St"}`).status() == 200
+    expect pay(1, "2026-06-01").json_at("paid_to") == `{"name":"Ann Lee","address":"2 Oak St"}`
+    expect volunteer.patch("/donors/1", `{"address":"9 Pine St"}`).status() == 200
+  })
+}
+
+test "while a merge is pending, a volunteer can't change the name that it would go ahead under" {
+  with_three_donors(volunteer => {
+    _ = (give(volunteer, 1, 50_000, "2026-05-01"), created(file_through("2026-06-30")))
+    proposal = created(propose_merge(volunteer, 2, [1]))
+    for body in [`{"name":"Vic Tor"}`, `{"address":"9 Pine St"}`] {
+      expect refusal(volunteer.patch("/donors/2", body)) == "403 needs_treasurer"
+    }
+
+    expect rename(volunteer, 3, "Cyrus Fox").status() == 200
+    expect treasurer().post("/proposals/{proposal}/reject", "").status() == 200
+    expect rename(volunteer, 2, "Vic Tor").status() == 200
   })
 }
