@@ -48,6 +48,12 @@ fn set_up(name: Str) -> Customer {
     "select id, paid_to::text from refund where status = 'paid'",
     "select * from report",
     "select * from distinction",
+    // The first set-up's last three proposals name all five of its donors.
+    """
+      select id, name, address from donor
+      where id <= 5
+        and not exists (select from proposal where id between 3 and 5 and status <> 'pending')
+      """,
     """
       select gift_id, name from report_line
       union

@@ -3,8 +3,8 @@ import keys
 import server/scenarios { Reply, TestClient }
 import ./scene {
   created, during_long_change, enact, enter_donor, entries, file_through, found_by, give, marry,
-  new_deputy, pay, propose_merge, propose_separation, reattribute, refusal, test_keys, treasurer,
-  with_campaign, with_three_donors,
+  new_deputy, pay, propose_merge, propose_move, propose_separation, reattribute, refusal, send_gift,
+  test_keys, treasurer, with_campaign, with_three_donors,
 }
 
 with scenarios
@@ -173,5 +173,64 @@ test "while a merge is pending, a volunteer can't change the name that it would 
     expect rename(volunteer, 3, "Cyrus Fox").status() == 200
     expect treasurer().post("/proposals/{proposal}/reject", "").status() == 200
     expect rename(volunteer, 2, "Vic Tor").status() == 200
+  })
+}
+
+table Wait      | people: [Int] {
+  refund        | [1]
+  merge         | [2, 3, 4]
+  separation    | [3]
+  reattribution | [1, 2]
+}
+
+test "a volunteer can change no name or address of just the people who wait for the treasurer" {
+  wait = each(Wait.all)
+  with_campaign(volunteer => {
+    // Records 1 to 4 are people, and records 5 to 8 are merged into them in that order.
+    for _ in 1..=8 {
+      _ = created(volunteer.post("/donors", `{"name":"Ann","address":"1 Elm St"}`))
+    }
+
+    for kept in 1..=4 { enact(propose_merge(volunteer, kept, [kept + 4])) }
+    _ = created(marry(volunteer, 1, 2))
+    gift = give(volunteer, 5, if wait == :refund { 1001 } else { 1000 }, "2026-05-01")
+    match wait {
+      :refund => {}
+      :merge => _ = created(propose_merge(volunteer, 2, [3, 4]))
+      :separation => _ = created(propose_separation(volunteer, 7, 3))
+      :reattribution => _ = created(propose_move(volunteer, gift, 5, 6, 4))
+    }
+
+    for donor in 1..=8 {
+      path = "/donors/{donor}"
+      expect volunteer.patch(path, `{"name":"Ann","occupation":"Cook"}`).status() == 200
+      for body in [`{"name":"ann"}`, `{"address":"1 Elm St "}`, `{"address":null}`] {
+        before = volunteer.get(path)
+        changed = volunteer.patch(path, body)
+        if wait.people.has(before.int_at("id")) {
+          expect refusal(changed) == "403 needs_treasurer"
+          expect volunteer.get(path).body == before.body
+        } else {
+          expect changed.status() == 200
+        }
+      }
+    }
+  })
+}
+
+test "a volunteer's change of address that waits behind an excess or a proposal is refused" {
+  (is_gift, first) = (each(false, true), each(0, 1))
+  with_three_donors(volunteer => {
+    statuses = during_long_change(2, i => {
+      if i != first {
+        volunteer.patch("/donors/1", `{"address":"9 Pine St"}`).status()
+      } else if is_gift {
+        send_gift(treasurer(), 1, 150_000, "2026-05-01").status()
+      } else {
+        propose_merge(treasurer(), 1, [2]).status()
+      }
+    })
+
+    expect statuses == if first == 0 { [201, 403] } else { [200, 201] }
   })
 }

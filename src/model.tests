@@ -52,6 +52,14 @@ pub type Change =
   | separation(donor: Int, from: Int)
   | move(gift: Int, from: Int, to: Int, cents: Int)
 
+pub fn Change.named(self) -> List<Int> {
+  match self {
+    :merge(keep, duplicates) => duplicates + [keep]
+    :separation(donor, from) => [donor, from]
+    :move(_, from, to, _) => [from, to]
+  }
+}
+
 pub data Model {
   limits: Map<Int, Int> = Map(),
   records: Map<Int, Details> = Map(),

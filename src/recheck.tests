@@ -94,8 +94,11 @@ fn Run.correct_details(edit self) {
   body = json.object().put("name", name).put("address", address).put("occupation", occupation)
   sender = if is_volunteer { @volunteer } else { treasurer() }
   reply = sender.patch("/donors/{donor}", body.put("employer", employer).finish())
-  if is_volunteer and name != @model.records[donor].name and @is_reported(@model.person(donor)) {
+  (before, person) = (@model.records[donor], @model.person(donor))
+  if is_volunteer and name != before.name and @is_reported(person) {
     expect refusal(reply) == "403 name_is_reported"
+  } else if is_volunteer and (name, address) != (before.name, before.address) and @awaits(person) {
+    expect refusal(reply) == "403 needs_treasurer"
   } else {
     expect reply.status() == 200
     @model.records[donor] = Details { name, address, occupation, employer }
@@ -130,6 +133,12 @@ fn Run.merge_listed(edit self) {
 
 fn Run.is_reported(self, person: Int) -> Bool {
   @filed.any(report => amended_lines(report).any(line => line.person_id == person))
+}
+
+// Whether the person is owed a refund, or a pending proposal names any of their records.
+fn Run.awaits(self, person: Int) -> Bool {
+  named = @waiting.flat_map(proposal => proposal.change.named())
+  (named + @model.owed().map(owed => owed.donor)).any(donor => @model.person(donor) == person)
 }
 
 fn Run.marry_two(edit self) {
@@ -231,12 +240,7 @@ fn Run.compare_preview(self, proposal: Waiting) {
     return
   }
 
-  named: List<Int> = match proposal.change {
-    :merge(keep, duplicates) => duplicates + [keep]
-    :separation(donor, from) => [donor, from]
-    :move(_, from, to, _) => [from, to]
-  }
-
+  named = proposal.change.named()
   var changed = copy @model
   changed.apply(proposal.change)
   expect json.decode<List<Standing>>(reply.json_at("before")) == @model.standings(named)
