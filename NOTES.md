@@ -26,6 +26,7 @@ None.
 16. A corrected gift counts once, against its new donor's allowance alone.
 17. A correction never changes a gift's amount, date or election.
 18. No series of corrections takes a gift from a person to their recorded spouse.
+19. While a refund is owed or a proposal is pending, no volunteer can change that person's name or address.
 
 ## Other rules
 - A limit covers one person's gifts to one election, including those already entered.
@@ -43,6 +44,9 @@ None.
 - While a filed report, read with its amendments, has a line for a person, a volunteer who changes the
   name on any of their records gets 403 `name_is_reported`, and none of the request is saved. Sending
   exactly the name that the record has is no change.
+- While a person has an open refund task, or a pending proposal names any of their records, a volunteer who
+  changes, adds or removes the name or address on any of their records gets 403 `needs_treasurer`, and none
+  of the request is saved. `name_is_reported` comes first. Sending exactly what the record has is no change.
 - Every donor needs an address, an occupation and an employer. Missing ones block nothing.
 - A correction has no recorded author, and there's no quota on them.
 - A person has the kept record's name and details. One that it lacks comes from the newest of their

@@ -9,7 +9,9 @@ import server/row
 import server/verbs { Verbs }
 import ./access { Login, Reader, Worker }
 import ./ids { DonorId }
+import ./proposals
 import ./recheck
+import ./refunds
 import ./reports
 import ./values { Paging, Words, long_computation }
 import ./words { each_begins_a_word, words_of }
@@ -121,11 +123,25 @@ fn add_donor(_: Worker, edit tx: Tx, new: Details) -> Created<Donor> {
     """)))
 }
 
+// The treasurer is about to pay this person, or to approve a change, under the details they have.
+fn awaits_treasurer(edit tx: Tx, person_id: DonorId) -> Bool {
+  refunds.has_open_task(edit tx, person_id) or proposals.is_named_in_pending(edit tx, person_id)
+}
+
 fn correct_donor(worker: Worker, edit tx: Tx, id: DonorId, patch: http.Patch<Details>) -> Donor {
   Donor { person_id, name, address, occupation, employer, .. } = find(edit tx, id)
   new = patch.applied_to(Details { name, address, occupation, employer })
-  if new.name != name and not worker.is_treasurer and reports.have_line_for(edit tx, person_id) {
-    fail error.forbidden("Only a treasurer may change a reported name.", code: "name_is_reported")
+  if not worker.is_treasurer {
+    if new.name != name and reports.have_line_for(edit tx, person_id) {
+      fail error.forbidden("Only a treasurer may change a reported name.", code: "name_is_reported")
+    }
+
+    if (new.name != name or new.address != address) and awaits_treasurer(edit tx, person_id) {
+      fail error.forbidden(
+        "Only a treasurer may change a name or an address while a refund or a proposal is waiting.",
+        code: "needs_treasurer",
+      )
+    }
   }
 
   tx.execute("""

@@ -32,6 +32,8 @@
 //   records the difference. The database refuses to commit while any is left.
 // - A volunteer puts a reported gift in another name. Only `correct_donor` changes a name, and it
 //   refuses. Merges, separations, reattributions and a gift's correction all need a treasurer.
+// - A volunteer changes who a refund goes to, or whose name a proposal is approved under.
+//   `correct_donor` refuses a new name or address while either is waiting.
 // - Two changes each miss what the other did. A route that writes has to take a `Worker` or a
 //   `Treasurer`, and admitting either takes the register's one lock.
 // - A change is saved under a token that has been ended. Admitting either of those looks the token

@@ -76,6 +76,19 @@ pub fn pending_change(edit tx: Tx, id: ProposalId) -> Change {
   find_pending(edit tx, id).change.value
 }
 
+// This lists each field of a `Change` that names a donor record.
+pub fn is_named_in_pending(edit tx: Tx, person_id: DonorId) -> Bool {
+  row.required(tx.one<Bool>("""
+    select exists (
+      select 1 from proposal
+      cross join jsonb_array_elements_text(
+        jsonb_build_array(change->'keep_id', change->'donor_id', change->'from_id', change->'to_id')
+          || coalesce(change->'duplicate_ids', '[]')) named (id)
+      where status = 'pending'
+        and named.id::bigint in (select id from donor where person_id = {person_id}))
+    """))
+}
+
 data Filter is http.Query { status: Status? = none }
 
 fn list_proposals(_: Reader, filter: Filter, paging: Paging) -> Page<Proposal> {

@@ -5,6 +5,7 @@ import sql { Row }
 import time { Date }
 import server/db { Page, Tx }
 import server/http
+import server/row
 import server/row_ids
 import server/verbs { Verbs }
 import ./access { Login, Reader, Treasurer }
@@ -12,7 +13,7 @@ import ./calendar
 import ./donors { Person }
 import ./gifts
 import ./ids { DonorId, ElectionId, GiftId, RefundId }
-import ./recheck
+import ./recheck { task_on_part }
 import ./values { Cents, Paging }
 
 pub fn add_routes(edit router: http.Router<Login>) {
@@ -55,6 +56,16 @@ pub fn rows() -> sql.Rows<Refund> {
 }
 
 fn find(edit tx: Tx, id: RefundId) -> Refund { error.found(tx.find<Refund>(rows(), id)) }
+
+pub fn has_open_task(edit tx: Tx, person_id: DonorId) -> Bool {
+  row.required(tx.one<Bool>("""
+    select exists (
+      select 1 from donor
+      join part on part.donor_id = donor.id
+      cross join lateral ({task_on_part}) task
+      where donor.person_id = {person_id})
+    """))
+}
 
 data Filter is http.Query { status: Status? = none }
 
