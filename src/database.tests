@@ -4,8 +4,9 @@ import server/scenarios { becomes_true, start }
 import server/test_db
 import ./main
 import ./scene {
-  approve, correct_gift, database_refuses, enter_donor, found_by, give, open_refunds, parts_shown,
-  pay, reattribute, refusal, set_limit, test_keys, treasurer, with_campaign, with_token,
+  approve, correct_gift, database_refuses, enter_donor, entries, file_through, found_by, give,
+  open_refunds, parts_shown, pay, reattribute, refusal, set_limit, test_keys, treasurer,
+  with_campaign, with_token,
 }
 
 with scenarios
@@ -120,6 +121,31 @@ test "an agreement that an earlier release recorded still counts, whatever its d
   after_upgrade([old_rows, agreed], () => {
     expect approve(3).status() == 200
     expect parts_shown(1) == [(2, 800), (3, 800)]
+  })
+}
+
+test "dates before 2000 that an earlier release saved still show, and such a gift can be voided" {
+  mistyped: Sql = """
+    insert into election (name, limit_cents) values ('Primary', 1000);
+    insert into donor (name) values ('Ann');
+    insert into pledge (donor_id, election_id, cents, due_on) values (1, 1, 100, '0026-07-01');
+    with entered as (
+      insert into gift (donor_id, election_id, received_on, cents, entered_by)
+      values (1, 1, '0026-06-01', 500, 1))
+    insert into part (gift_id, donor_id, cents) values (1, 1, 500);
+    insert into report (through, line_count, net_cents, filed_by) values ('1926-12-31', 1, 500, 1);
+    insert into report_line (report_id, number, dated, election_id, gift_id, cents, person_id, name)
+      values (1, 1, '0026-06-01', 1, 1, 500, 1, 'Ann')
+    """
+  after_upgrade([mistyped], () => {
+    for path in ["/gifts", "/gifts/1", "/donors/1", "/reports/1/lines"] {
+      expect treasurer().get(path).contains("0026-06-01")
+    }
+
+    expect treasurer().get("/pledges/1").text_at("due_on") == "0026-07-01"
+    expect file_through("2026-12-31").text_at("starts_after") == "1926-12-31"
+    expect treasurer().post("/gifts/1/void", "").text_at("received_on") == "0026-06-01"
+    expect entries(1) == ["voided_gift: remove Ann 500"]
   })
 }
 
