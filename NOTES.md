@@ -98,5 +98,7 @@ None.
 - Not only merges amend a report. So do separations, reattributions, voids, corrected details, a gift's
   corrected donor (`corrected_donor`), and gifts or payments that are dated in its period.
 - No date but a pledge's may be in the future. A day counts once it has begun in any time zone.
+- A date in a request's body that's before 2000-01-01 gets 400, which for `signed_on` and `paid_on` has the
+  code `before_gift`. One that's already saved still shows and counts, and such a gift can be voided.
 - An amount is at most $1,000,000,000, a text 300 characters, and a request's body 64 KiB.
 - A change may get 503 behind a long one, and merging a person of 1,000 records may take seconds.

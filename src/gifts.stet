@@ -10,7 +10,7 @@ import server/http { Created }
 import server/row
 import server/verbs { Verbs }
 import ./access { Login, Reader, Treasurer, Worker }
-import ./calendar
+import ./calendar { Day }
 import ./donors
 import ./elections
 import ./ids { DonorId, ElectionId, GiftId, PledgeId }
@@ -80,7 +80,7 @@ fn show_gift(_: Reader, edit tx: Tx, id: GiftId) -> GiftWithParts { with_parts(e
 data NewGift is Json {
   donor_id: DonorId,
   election_id: ElectionId,
-  received_on: Date,
+  received_on: Day,
   cents: PositiveCents,
   pledge_id: PledgeId?,
 }

@@ -8,6 +8,7 @@ import server/http { Created }
 import server/row
 import server/verbs { Verbs }
 import ./access { Login, Reader, Worker }
+import ./calendar { Day }
 import ./donors { Donor }
 import ./elections
 import ./ids { DonorId, ElectionId, PledgeId }
@@ -60,7 +61,7 @@ data NewPledge is Json {
   donor_id: DonorId,
   election_id: ElectionId,
   cents: PositiveCents,
-  due_on: Date?,
+  due_on: Day?,
 }
 
 fn add_pledge(_: Worker, edit tx: Tx, new: NewPledge) -> Created<Pledge> {

@@ -112,6 +112,7 @@ data NewAgreement is Json { signed_by: DonorId, signed_on: Date, document: Words
 
 fn record_agreement(worker: Worker, edit tx: Tx, id: ProposalId, new: NewAgreement) -> Proposal {
   NewAgreement { signed_by, signed_on, document } = new
+  calendar.refuse_before_any_gift("signed_on", signed_on)
   calendar.refuse_future("signed_on", signed_on)
   proposal = find_pending(edit tx, id)
   :reattribution(reattribution) = proposal.change.value else fail error.conflict(

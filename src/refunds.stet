@@ -92,6 +92,7 @@ fn owed_on_part(edit tx: Tx, id: RefundId) -> Cents {
 // Records that the money has gone back. Its check may have been sent before the task was replaced,
 // so a canceled task can be paid too, as long as all of it is still owed.
 fn pay_refund(treasurer: Treasurer, edit tx: Tx, id: RefundId, payment: Payment) -> Refund {
+  calendar.refuse_before_any_gift("paid_on", payment.paid_on)
   refund = find(edit tx, id)
   if refund.status == :paid or refund.cents > owed_on_part(edit tx, id) {
     fail error.conflict("That refund is already {refund.status}.", code: "not_open")

@@ -8,7 +8,7 @@ import server/http { Created }
 import server/row
 import server/verbs { Verbs }
 import ./access { Login, Reader, Treasurer }
-import ./calendar
+import ./calendar { Day }
 import ./donors
 import ./ids { DonorId, ElectionId, GiftId, RefundId, ReportId }
 import ./values { Paging }
@@ -103,7 +103,7 @@ fn list_lines(_: Reader, edit tx: Tx, id: ReportId, paging: Paging) -> Page<File
   tx.page<FiledLine>(rows, "number", paging.page())
 }
 
-data NewReport is Json { through: Date }
+data NewReport is Json { through: Day }
 
 fn file_report(treasurer: Treasurer, edit tx: Tx, new: NewReport) -> Created<Report> {
   calendar.refuse_future("through", new.through)
