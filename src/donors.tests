@@ -63,6 +63,15 @@ test "a person is found if each word of the query begins a word in one of their 
   })
 }
 
+test "a search's name may have 300 characters, and no more" {
+  with_three_donors(volunteer => {
+    expect found_by("é".repeat(300)) == []
+    for name in ["é".repeat(301), "a".repeat(8000)] {
+      expect volunteer.get("/donors?name={name.percent_encode()}").status() == 400
+    }
+  })
+}
+
 fn rename(by: TestClient, donor: Int, name: Str) -> Reply {
   by.patch("/donors/{donor}", json.object().put("name", name).finish())
 }

@@ -5,7 +5,7 @@ import server/scenarios { Reply, TestClient, set_peer }
 import ./scene {
   add_election, approve, created, distinguish, enact, enter_donor, found_by, give, marry, pay,
   paths_in, preview, propose_merge, propose_separation, refusal, set_limit, test_keys, treasurer,
-  with_campaign,
+  with_campaign, with_three_donors,
 }
 
 with scenarios
@@ -40,6 +40,15 @@ test "three small donors are listed in pairs, until they're merged" {
     expect listed() == all
     expect approve(merge).status() == 200
     expect volunteer.get("/duplicates").body == `{"items":[]}`
+  })
+}
+
+test "a name with an invisible character in it is matched and found, and reads as it was sent" {
+  with_three_donors(volunteer => {
+    name: Str = "Ann L\u{ad}ee"
+    expect volunteer.get("/donors/{enter_at(volunteer, name, "1 Elm St")}").text_at("name") == name
+    expect listed() == ["1 4 strong 0"]
+    expect found_by("ann lee") == [1, 4]
   })
 }
 
