@@ -5,7 +5,7 @@ import server/test_db
 import ./main
 import ./scene {
   approve, correct_gift, database_refuses, enter_donor, entries, file_through, found_by, give,
-  open_refunds, parts_shown, pay, reattribute, refusal, set_limit, test_keys, treasurer,
+  open_refunds, parts_shown, paths_in, pay, reattribute, refusal, set_limit, test_keys, treasurer,
   with_campaign, with_token,
 }
 
@@ -71,6 +71,31 @@ test "records that an earlier release entered are matched, weighed and found" {
       == `[{"people":[{"id":1,"name":"Ann"},{"id":4,"name":"Dr. ÁNNIE"}],`
         + `"match":"weak","new_excess_cents":300}]`
     expect found_by("annie") == [1, 4]
+  })
+}
+
+test "invisible text that an earlier release saved still shows, is ignored and can be corrected" {
+  unseen: Sql = """
+    insert into donor (name, address, occupation, employer) values
+      (chr(8203), chr(8288), chr(173), chr(65279)),
+      ('Ann L' || chr(173) || 'ee', '1 E' || chr(8203) || 'lm St', null, null),
+      ('Ann Lee', '1 Elm St', null, null),
+      ('Annie Lee', chr(8203), null, null)
+    """
+  after_upgrade([old_rows, unseen], () => {
+    pairs = treasurer().get("/duplicates")
+    expect paths_in(pairs, "items").map(at => pairs.text_at("{at}.match"))
+      == ["strong", "weak", "weak"]
+    expect found_by("lee an\u{200d}n") == [5, 6, 7]
+
+    _ = give(treasurer(), 4, 100, "2027-01-10")
+    expect treasurer().get("/donors/4").text_at("records.0.name") == "\u{200b}"
+    expect treasurer().patch("/donors/4", `{"name":"\u200b"}`).status() == 400
+
+    corrected = treasurer().patch("/donors/4", `{"address":null,"employer":"Acme"}`)
+    expect ["name", "occupation", "employer"].map(field => corrected.text_at(field))
+      == ["\u{200b}", "\u{ad}", "Acme"]
+    expect not corrected.contains(`"address"`)
   })
 }
 
