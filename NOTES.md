@@ -59,8 +59,12 @@ None.
   another refusal applies.
 - Spouses may also be recorded as different. Merges can leave two people with several distinctions, and
   each has to be removed before they can be merged.
-- A text's words are its runs of letters and digits, in any script, ignoring case, accents and the
-  apostrophes ' and ’. So ø counts as o and ß as ss, but a vowel sign of Hindi or Thai is part of its word.
+- Unicode's format characters (category Cf) are invisible. A text in a body that has only those and white
+  space is blank, and gets 400. Any other is saved as sent. A blank one that's already saved still shows,
+  doesn't count as a missing detail, and stays through a change to the record's other fields.
+- A text's words are its runs of letters and digits, in any script, ignoring case, accents, invisible
+  characters and the apostrophes ' and ’. So ø counts as o and ß as ss, and a zero-width space doesn't end
+  a word, but a vowel sign of Hindi or Thai is part of its word.
 - In a name, the words before the first comma move to the end, and mr, mrs, ms, dr, jr and sr are dropped.
   A name with no word left matches nothing, and one with a single word has it as both first and last.
 - In an address, street, avenue and road count as st, ave and rd. One without words counts as missing.
@@ -68,7 +72,7 @@ None.
   the other's. It's `strong` if both have an address with the same words in order, and otherwise `weak` if
   the first words are equal or either address is missing. People have the best match of any of their records.
 - A search by name finds a person if the query is part of one record's name, or has words that each begin
-  a word of that one name, titles included.
+  a word of that one name, titles included. The query may have up to 300 characters, and may be blank.
 - Each page of duplicates is as of its own moment, so a pair whose match or new excess changes between
   two pages may be on both or on neither.
 - A reattribution needs a recorded marriage, and can't move money that has been refunded. Removing the

@@ -13,7 +13,7 @@ import ./proposals
 import ./recheck
 import ./refunds
 import ./reports
-import ./values { Paging, Words, long_computation }
+import ./values { Paging, SearchText, Words, long_computation }
 import ./words { each_begins_a_word, words_of }
 
 pub fn add_routes(edit router: http.Router<Login>) {
@@ -26,10 +26,10 @@ pub data Donor is Json, Row {
   id: DonorId,
   person_id: DonorId,
   merged_into: DonorId?,
-  name: Words,
-  address: Words?,
-  occupation: Words?,
-  employer: Words?,
+  name: Text,
+  address: Text?,
+  occupation: Text?,
+  employer: Text?,
 }
 
 pub data Person is Json, Row {
@@ -69,7 +69,7 @@ pub fn person(edit tx: Tx, person_id: DonorId) -> Person {
   row.required(tx.find<Person>(people(), person_id))
 }
 
-data Search is http.Query { name: Text? = none, missing_details: Bool? = none }
+data Search is http.Query { name: SearchText? = none, missing_details: Bool? = none }
 
 data Named is Row { id: DonorId, name: Text }
 
@@ -128,9 +128,25 @@ fn awaits_treasurer(edit tx: Tx, person_id: DonorId) -> Bool {
   refunds.has_open_task(edit tx, person_id) or proposals.is_named_in_pending(edit tx, person_id)
 }
 
-fn correct_donor(worker: Worker, edit tx: Tx, id: DonorId, patch: http.Patch<Details>) -> Donor {
-  Donor { person_id, name, address, occupation, employer, .. } = find(edit tx, id)
-  new = patch.applied_to(Details { name, address, occupation, employer })
+// A field that's left out stays as it is, and a null clears a detail. An `http.Patch<Details>`
+// would also hold the fields that were left out to `Words`, which saved ones may not fit.
+data Changes { name: Words?, address: Words??, occupation: Words??, employer: Words?? }
+Changes is Json { null_is_none = false }
+
+fn Changes.applied_to(self, donor: Donor) -> Donor {
+  Donor {
+    ..copy donor,
+    name: @name else donor.name,
+    address: @address else donor.address,
+    occupation: @occupation else donor.occupation,
+    employer: @employer else donor.employer,
+  }
+}
+
+fn correct_donor(worker: Worker, edit tx: Tx, id: DonorId, changes: http.Later<Changes>) -> Donor {
+  donor = find(edit tx, id)
+  Donor { person_id, name, address, .. } = donor
+  new = changes.read().applied_to(donor)
   if not worker.is_treasurer {
     if new.name != name and reports.have_line_for(edit tx, person_id) {
       fail error.forbidden("Only a treasurer may change a reported name.", code: "name_is_reported")

@@ -1,7 +1,7 @@
 // The kinds of value that requests carry. Their ranges are tested as a request is read.
-import unicode
 import server/http
 import server/owned
+import ./words { is_blank }
 
 pub const max_body = 65_536
 
@@ -14,9 +14,14 @@ const max_cents = 100_000_000_000  // A billion dollars, so that totals are far 
 pub type Cents = Int where 0 <= it <= max_cents
 pub type PositiveCents = Int where 1 <= it <= max_cents
 
+const max_chars = 300
+
+// This is for requests alone, since earlier releases saved texts that don't fit it.
 pub type Words = Text
-  where it.char_count() <= 300 and not unicode.trim(it).is_empty(),
+  where it.char_count() <= max_chars and not is_blank(it),
     "must have 1 to 300 characters, and not be blank"
+
+pub type SearchText = Text where it.char_count() <= max_chars, "must have at most 300 characters"
 
 // Reads a list's `after` and `limit` from the query string.
 pub type Paging = owned.Wanted<500>

@@ -2,13 +2,14 @@
 import text_search
 import unicode
 
-// Returns the runs of letters and digits, without their case, accents or apostrophes.
+// Returns the runs of letters and digits, without their case, accents, apostrophes or invisible
+// characters.
 pub fn words_of(text: Str) -> List<Text> {
   var words = List<Text>(), word = ""
   for c in text.chars {
     if unicode.is_letter(c) or unicode.is_digit(c) or (is_mark(c) and not word.is_empty()) {
       word.push_char(c)
-    } else if c is not '\'' | '’' {
+    } else if c is not '\'' | '’' and not is_invisible(c) {
       words.push(folded(word))
       word.clear()
     }
@@ -18,6 +19,11 @@ pub fn words_of(text: Str) -> List<Text> {
   words.retain(each => not each.is_empty())
   words
 }
+
+// Such as a soft hyphen or a zero-width space.
+fn is_invisible(c: Char) -> Bool { unicode.category(c) is :format }
+
+pub fn is_blank(text: Str) -> Bool { text.chars.all(c => c.is_space() or is_invisible(c)) }
 
 // A mark, such as an accent that was typed by itself, belongs to the letter before it.
 fn is_mark(c: Char) -> Bool {
