@@ -1,5 +1,8 @@
 # Reviews
 
+Nothing below is still open. The slow limit is fixed, and so are the second review's question 2 and the first's
+1, 3 and 4, within the limit that README.md gives for corrections. The owner settled the rest as they are.
+
 ## 2027-01-08, a second review, of 15cdc0e
 
 **One bug was found.**
