@@ -2,7 +2,7 @@ import json
 import keys
 import server/scenarios
 import ./scene {
-  agree, created, file_through, give, marry, pay, propose_move, send_gift, test_keys,
+  agree, created, file_through, give, marry, pay, propose_move, refusal, send_gift, test_keys,
   with_three_donors,
 }
 
@@ -49,5 +49,16 @@ test "each date that a body can have is taken from 2000-01-01, and any earlier o
 
       if day < "2000" { expect reply.status() == 400 } else { expect reply.status() is 200 | 201 }
     }
+  })
+}
+
+test "an early date is refused before an unknown id, and so is an agreement's future one" {
+  with_three_donors(volunteer => {
+    expect refusal(pay(9, "1999-12-31")) == "400 before_gift"
+    for day in ["2026-06-01", "2999-01-01"] { expect pay(9, day).status() == 404 }
+
+    expect refusal(agree(volunteer, 9, 2, "1999-12-31")) == "400 before_gift"
+    expect agree(volunteer, 9, 2, "2026-06-01").status() == 404
+    expect refusal(agree(volunteer, 9, 2, "2999-01-01")) == "400 future_date"
   })
 }

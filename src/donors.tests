@@ -24,6 +24,17 @@ test "a correction changes just the details that it names" {
   })
 }
 
+test "an empty correction changes nothing, and a name can't be cleared" {
+  with_three_donors(volunteer => {
+    _ = give(volunteer, 1, 150_000, "2026-05-01")
+    before = volunteer.get("/donors/1").body
+    expect volunteer.patch("/donors/1", `{}`).status() == 200
+    expect volunteer.patch("/donors/1", `{"name":null}`).status() == 400
+    expect volunteer.get("/donors/1").body == before
+    expect volunteer.patch("/donors/9", `{"name":null}`).status() == 404
+  })
+}
+
 test "donors are found by part of a name, or by lacking a detail" {
   with_campaign(volunteer => {
     (ann, bo) = (enter_donor(volunteer, "Ann Lee"), enter_donor(volunteer, "Bo Park"))
@@ -69,6 +80,15 @@ test "a search's name may have 300 characters, and no more" {
     for name in ["é".repeat(301), "a".repeat(8000)] {
       expect volunteer.get("/donors?name={name.percent_encode()}").status() == 400
     }
+  })
+}
+
+test "an empty search or a space finds every full name, and an invisible one finds nobody" {
+  with_three_donors(volunteer => {
+    for name in ["", " "] { expect found_by(name) == [1, 2, 3] }
+
+    unseen = volunteer.get("/donors?name={"\u{200b}".percent_encode()}")
+    expect unseen.status() == 200 and unseen.json_at("items") == "[]"
   })
 }
 

@@ -2,7 +2,7 @@ import keys
 import server/scenarios { Reply, TestClient }
 import ./scene {
   add_election, created, enact, enter_donor, open_refunds, promise, propose_merge,
-  propose_separation, refusal, send_gift, test_keys, treasurer, with_campaign,
+  propose_separation, refusal, send_gift, test_keys, treasurer, with_campaign, with_three_donors,
 }
 
 with scenarios
@@ -45,5 +45,23 @@ test "only the same person's gifts to the same election pay a pledge" {
 
     enact(propose_separation(volunteer, annie, ann))
     expect outstanding(pledge) == 500
+  })
+}
+
+test "a canceled pledge stays canceled, though a gift may still name it" {
+  with_three_donors(volunteer => {
+    pledge = promise(volunteer, 1, 50_000)
+    for _ in 0..2 {
+      expect volunteer.post("/pledges/{pledge}/cancel", "").status() == 200
+    }
+
+    gift = send_gift(volunteer, 1, 20_000, "2026-05-01", pledge: pledge)
+    expect gift.status() == 201 and gift.int_at("pledge_id") == pledge
+    expect volunteer.get("/pledges/{pledge}").json_at("is_canceled") == "true"
+    expect outstanding(pledge) == 0
+
+    view = volunteer.get("/donors/1")
+    expect view.int_at("allowances.0.remaining_cents") == 80_000
+    expect view.int_at("allowances.0.pledged_cents") == 0
   })
 }

@@ -6,6 +6,7 @@ import ./scene {
   add_election, created, database_refuses, database_refuses_together, during_long_change, enact,
   enter_donor, entries, file_through, give, marry, open_refunds, paths_in, pay, propose_merge,
   propose_separation, reattribute, refusal, set_limit, test_keys, treasurer, with_campaign,
+  with_three_donors,
 }
 
 with scenarios
@@ -48,6 +49,14 @@ test "a new limit opens and cancels tasks, and leaves alone those that are still
 
     set_limit(1000)
     expect open_refunds() == []
+  })
+}
+
+test "the list of tasks ignores a filter that it doesn't have" {
+  with_three_donors(volunteer => {
+    _ = (give(volunteer, 1, 150_000, "2026-05-01"), give(volunteer, 3, 120_000, "2026-05-01"))
+    listed = volunteer.get("/refunds?donor_id=1")
+    expect paths_in(listed, "items").map(at => listed.int_at("{at}.person_id")) == [1, 3]
   })
 }
 
