@@ -30,10 +30,10 @@
 //   to them.
 // - A filed report is out of date and no amendment says so. `recheck.people` compares the two, and
 //   records the difference. The database refuses to commit while any is left.
-// - A volunteer puts a reported gift in another name. Only `correct_donor` changes a name, and it
+// - A volunteer puts a reported gift in another name. Only `correct_details` changes a name, and it
 //   refuses. Merges, separations, reattributions and a gift's correction all need a treasurer.
 // - A volunteer changes who a refund goes to, or whose name a proposal is approved under.
-//   `correct_donor` refuses a new name or address while either is waiting.
+//   `correct_details` refuses a new name or address while either is waiting.
 // - Two changes each miss what the other did. A route that writes has to take a `Worker` or a
 //   `Treasurer`, and admitting either takes the register's one lock.
 // - A change is saved under a token that has been ended. Admitting either of those looks the token
@@ -51,6 +51,8 @@ import ./accounts
 import ./amendments
 import ./database
 import ./distinctions
+import ./donor_details
+import ./donor_search
 import ./donor_view
 import ./donors
 import ./duplicates
@@ -68,7 +70,9 @@ import ./write_queue { WritesQueue }
 fn add_routes(edit router: http.Router<Login>) {
   accounts.add_routes(edit router)
   elections.add_routes(edit router)
+  donor_search.add_routes(edit router)
   donors.add_routes(edit router)
+  donor_details.add_routes(edit router)
   gifts.add_routes(edit router)
   refunds.add_routes(edit router)
   duplicates.add_routes(edit router)
