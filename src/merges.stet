@@ -1,6 +1,7 @@
 // Merging donor records into one person, and separating them again. Only the records' links change,
 // and nothing that was entered under them, so a separation undoes a merge exactly.
 import error
+import sql
 import server/db { Tx }
 import ./distinctions
 import ./donors
@@ -10,6 +11,9 @@ import ./marriages
 type Duplicates = List<DonorId> where 1 <= it.size <= 100
 
 pub data Merge { keep_id: DonorId, duplicate_ids: Duplicates }
+
+// The records that a saved `Merge` names, for `proposals.named_records`.
+pub const merge_records: Sql = "(change->'duplicate_ids') || (change->'keep_id')"
 
 pub fn Merge.everyone(self) -> List<DonorId> { @duplicate_ids + [@keep_id] }
 
@@ -43,6 +47,9 @@ pub fn Merge.apply(self, edit tx: Tx) -> List<DonorId> {
 
 // It names both ends of the merge, so that a proposal that has waited can't undo a different one.
 pub data Separation { donor_id: DonorId, from_id: DonorId }
+
+// The records that a saved `Separation` names, for `proposals.named_records`.
+pub const separation_records: Sql = "jsonb_build_array(change->'donor_id', change->'from_id')"
 
 pub fn Separation.verify(self, edit tx: Tx) {
   if donors.find(edit tx, @donor_id).merged_into != @from_id {

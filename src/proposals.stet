@@ -11,8 +11,8 @@ import ./access { Login, Reader, Treasurer, Worker }
 import ./amendments { Cause }
 import ./calendar
 import ./ids { DonorId, ProposalId }
-import ./merges { Merge, Separation }
-import ./reattributions { Reattribution }
+import ./merges { Merge, Separation, merge_records, separation_records }
+import ./reattributions { Reattribution, reattribution_records }
 import ./recheck
 import ./values { Paging, Words }
 
@@ -31,6 +31,17 @@ Change is Json {
   tag = :member("kind")
   is_saved = true
 }
+
+// The donor records that the enclosing query's `change` names, as a JSON array. It's SQL, so that
+// thousands of pending proposals needn't be fetched. proposals.tests compares it with the types,
+// and doesn't compile while it leaves out a kind or a field.
+const named_records: Sql = """
+  case change->>'kind'
+    when 'merge' then {merge_records}
+    when 'separation' then {separation_records}
+    when 'reattribution' then {reattribution_records}
+  end
+  """
 
 // Fails as approval would, except for want of an agreement.
 pub fn Change.verify(self, edit tx: Tx) {
@@ -76,14 +87,11 @@ pub fn pending_change(edit tx: Tx, id: ProposalId) -> Change {
   find_pending(edit tx, id).change.value
 }
 
-// This lists each field of a `Change` that names a donor record.
+// Whether a pending proposal names any of the person's records.
 pub fn is_named_in_pending(edit tx: Tx, person_id: DonorId) -> Bool {
   row.required(tx.one<Bool>("""
     select exists (
-      select 1 from proposal
-      cross join jsonb_array_elements_text(
-        jsonb_build_array(change->'keep_id', change->'donor_id', change->'from_id', change->'to_id')
-          || coalesce(change->'duplicate_ids', '[]')) named (id)
+      select 1 from proposal cross join jsonb_array_elements_text({named_records}) named (id)
       where status = 'pending'
         and named.id::bigint in (select id from donor where person_id = {person_id}))
     """))

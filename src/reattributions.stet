@@ -1,5 +1,6 @@
 // Moving part of a gift from the donor who was credited with it to their spouse.
 import error
+import sql
 import time { Date }
 import server/db { Tx }
 import ./donors
@@ -11,6 +12,9 @@ import ./values { PositiveCents }
 
 // `from_id` is the record that holds the part, as the gift's parts show it.
 pub data Reattribution { gift_id: GiftId, from_id: DonorId, to_id: DonorId, cents: PositiveCents }
+
+// The records that a saved `Reattribution` names, for `proposals.named_records`.
+pub const reattribution_records: Sql = "jsonb_build_array(change->'from_id', change->'to_id')"
 
 fn Reattribution.move(self) -> Move { Move { from_id: @from_id, to_id: @to_id, cents: @cents } }
 
