@@ -22,8 +22,8 @@ pub type Cause =
   | new_gift
   | voided_gift
   | paid_refund
-  | corrected_details
-  | corrected_donor
+  | corrected_details  // A record's name or other details were changed.
+  | corrected_donor    // A gift was put under another record.
 
 pub Cause is Json
 pub Cause is Row

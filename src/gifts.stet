@@ -14,7 +14,6 @@ import ./calendar { Day }
 import ./donors
 import ./elections
 import ./ids { DonorId, ElectionId, GiftId, PledgeId }
-import ./marriages
 import ./parts { Part }
 import ./pledges
 import ./recheck
@@ -25,7 +24,6 @@ pub fn add_routes(edit router: http.Router<Login>) {
   router.query("GET /gifts/:id", show_gift)
   router.change("POST /gifts", add_gift)
   router.change("POST /gifts/:id/void", void_gift)
-  router.change("PUT /gifts/:id/donor", correct_gift_donor)
 }
 
 pub data Gift is Json, Row {
@@ -39,7 +37,7 @@ pub data Gift is Json, Row {
   voided_by: Int?,
 }
 
-data GiftWithParts is Json { gift: format.Flat<Gift>, parts: List<Part> }
+pub data GiftWithParts is Json { gift: format.Flat<Gift>, parts: List<Part> }
 
 pub fn find(edit tx: Tx, id: GiftId) -> Gift {
   tx.one<Gift>("select * from gift where id = {id}")
@@ -66,7 +64,7 @@ pub fn set_part(edit tx: Tx, id: GiftId, donor_id: DonorId, cents: Cents) {
     """)
 }
 
-fn with_parts(edit tx: Tx, id: GiftId) -> GiftWithParts {
+pub fn with_parts(edit tx: Tx, id: GiftId) -> GiftWithParts {
   GiftWithParts { gift: format.Flat(find(edit tx, id)), parts: parts_of(edit tx, id) }
 }
 
@@ -103,7 +101,7 @@ fn add_gift(worker: Worker, edit tx: Tx, new: NewGift) -> Created<GiftWithParts>
   Created(with_parts(edit tx, id))
 }
 
-fn refuse_refunded(attributed: [Part]) {
+pub fn refuse_refunded(attributed: [Part]) {
   if attributed.any(part => part.refunded_cents > 0) {
     fail error.conflict("Part of that gift has been refunded.", code: "refunded")
   }
@@ -118,56 +116,5 @@ fn void_gift(treasurer: Treasurer, edit tx: Tx, id: GiftId) -> GiftWithParts {
   tx.execute("update gift set voided_by = {treasurer.account_id} where id = {id}")
   givers = attributed.map(part => donors.find(edit tx, part.donor_id).person_id)
   recheck.people(edit tx, givers, :voided_gift)
-  with_parts(edit tx, id)
-}
-
-// Its parts can't say, since the money may have been moved back.
-fn was_reattributed(edit tx: Tx, id: GiftId) -> Bool {
-  row.required(tx.one<Bool>("""
-    select exists (select 1 from proposal where gift_id = {id} and status = 'approved')
-    """))
-}
-
-// Whether that person is now married to anyone with a record that the gift has ever been under.
-// Each of those records still has a part of it, if only an empty one.
-fn was_under_spouse(edit tx: Tx, id: GiftId, person_id: DonorId) -> Bool {
-  holders = tx.all<DonorId>("""
-    select donor.person_id from part join donor on donor.id = part.donor_id
-    where part.gift_id = {id}
-    """)
-  marriages.spouses_of(edit tx, [person_id]).any(spouse => holders.has(spouse.person_id))
-}
-
-data Correction is Json { donor_id: DonorId }
-
-// For a gift that was entered under the wrong record.
-fn correct_gift_donor(
-  _: Treasurer,
-  edit tx: Tx,
-  id: GiftId,
-  correction: Correction,
-) -> GiftWithParts {
-  right = donors.find(edit tx, correction.donor_id)
-  gift = find_unvoided(edit tx, id)
-  refuse_refunded(parts_of(edit tx, id))
-  if was_reattributed(edit tx, id) {
-    fail error.conflict("That gift has been reattributed.", code: "reattributed")
-  }
-
-  if right.id == gift.donor_id { return with_parts(edit tx, id) }
-
-  wrong = donors.find(edit tx, gift.donor_id)
-  if right.person_id != wrong.person_id and was_under_spouse(edit tx, id, right.person_id) {
-    fail error.conflict(
-      "A gift moves to a spouse only by a reattribution that they've agreed to.",
-      code: "needs_agreement",
-    )
-  }
-
-  // The old part is emptied and not moved, so that its refund tasks stay with the old record.
-  tx.execute("update gift set donor_id = {right.id} where id = {id}")
-  tx.execute("update part set cents = 0, ordinal = null where gift_id = {id} and cents > 0")
-  set_part(edit tx, id, right.id, gift.cents)
-  recheck.people(edit tx, [wrong.person_id, right.person_id], :corrected_donor)
   with_parts(edit tx, id)
 }

@@ -57,6 +57,7 @@ import ./donor_view
 import ./donors
 import ./duplicates
 import ./elections
+import ./gift_corrections
 import ./gifts
 import ./marriages
 import ./pledges
@@ -74,6 +75,7 @@ fn add_routes(edit router: http.Router<Login>) {
   donors.add_routes(edit router)
   donor_details.add_routes(edit router)
   gifts.add_routes(edit router)
+  gift_corrections.add_routes(edit router)
   refunds.add_routes(edit router)
   duplicates.add_routes(edit router)
   proposals.add_routes(edit router)
