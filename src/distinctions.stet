@@ -1,6 +1,4 @@
-// Who is known not to be whom. A distinction is between two records, and holds for the people they
-// belong to.
-import error
+// Who is known not to be whom. A distinction is one kind of tie (ties.stet).
 import json { Json }
 import sql { Row }
 import server/db { Tx }
@@ -8,8 +6,8 @@ import server/http { Created }
 import server/row
 import server/verbs { Verbs }
 import ./access { Login, Treasurer }
-import ./donors
 import ./ids { DistinctionId, DonorId }
+import ./ties
 import ./values { Words }
 
 pub fn add_routes(edit router: http.Router<Login>) {
@@ -24,22 +22,13 @@ pub data OtherPerson is Json, Row {
   reason: Text,
 }
 
-// Merges can leave two people with several distinctions, and then this has each.
-pub fn distinct_from(edit tx: Tx, person_ids: [DonorId]) -> List<OtherPerson> {
+pub fn distinct_from(edit tx: Tx, person_id: DonorId) -> List<OtherPerson> {
   tx.all<OtherPerson>("""
-    select distinction.id as distinction_id, other.person_id, kept.name, distinction.reason
-    from donor own
-    join distinction on distinction.donor_id = own.id or distinction.other_id = own.id
-    join donor other on other.id =
-      case when distinction.donor_id = own.id then distinction.other_id else distinction.donor_id end
-    join donor kept on kept.id = other.person_id
-    where own.person_id = any({person_ids})
-    order by distinction.id
+    select tie_id as distinction_id, person_id, name, reason
+    from {ties.others(:distinction, [person_id])} other
+    join distinction on distinction.id = tie_id
+    order by tie_id
     """)
-}
-
-pub fn has_distinct_pair(edit tx: Tx, person_ids: [DonorId]) -> Bool {
-  distinct_from(edit tx, person_ids).any(other => person_ids.has(other.person_id))
 }
 
 data NewDistinction is Json { donor_id: DonorId, other_id: DonorId, reason: Words }
@@ -52,16 +41,7 @@ data Distinction is Json, Row {
 }
 
 fn add_distinction(_: Treasurer, edit tx: Tx, new: NewDistinction) -> Created<Distinction> {
-  one = donors.find(edit tx, new.donor_id).person_id
-  other = donors.find(edit tx, new.other_id).person_id
-  if one == other {
-    fail error.conflict("Those donors are one person.", code: "same_person")
-  }
-
-  if has_distinct_pair(edit tx, [one, other]) {
-    fail error.conflict("Those donors are already recorded as different.", code: "distinct")
-  }
-
+  ties.verify_new(edit tx, :distinction, new.donor_id, new.other_id)
   Created(row.required(tx.execute_one<Distinction>("""
     insert into distinction (donor_id, other_id, reason)
     values ({new.donor_id}, {new.other_id}, {new.reason}) returning *

@@ -113,7 +113,7 @@ fn show_donor(_: Reader, edit tx: Tx, id: DonorId) -> View {
       where person_id = {person_id} and status <> 'canceled' order by id
       """),
     records: tx.all<Donor>("select * from donor where person_id = {person_id} order by id"),
-    spouses: marriages.spouses_of(edit tx, [person_id]),
-    distinct_from: distinctions.distinct_from(edit tx, [person_id]),
+    spouses: marriages.spouses_of(edit tx, person_id),
+    distinct_from: distinctions.distinct_from(edit tx, person_id),
   }
 }

@@ -11,6 +11,7 @@ import ./donors { Person }
 import ./ids { DonorId }
 import ./matching { Strength }
 import ./pairs { Pair, Record, Register, Two }
+import ./ties
 import ./values { Paging, long_computation }
 
 pub fn add_routes(edit router: http.Router<Login>) {
@@ -55,17 +56,7 @@ fn read_register(edit tx: Tx) -> Register {
       from {balances.rows()} balance
       group by person_id, election_id, limit_cents
       """),
-    ruled_out: tx.all<Two>("""
-      select least(one.person_id, other.person_id) as low,
-        greatest(one.person_id, other.person_id) as high
-      from (
-        select donor_id, other_id from distinction
-        union all
-        select donor_id, spouse_id from marriage
-      ) tie
-      join donor one on one.id = tie.donor_id
-      join donor other on other.id = tie.other_id
-      """),
+    ruled_out: ties.all_pairs(edit tx),
   }
 }
 

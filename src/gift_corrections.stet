@@ -30,7 +30,7 @@ fn was_under_spouse(edit tx: Tx, id: GiftId, person_id: DonorId) -> Bool {
     select donor.person_id from part join donor on donor.id = part.donor_id
     where part.gift_id = {id}
     """)
-  marriages.spouses_of(edit tx, [person_id]).any(spouse => holders.has(spouse.person_id))
+  marriages.spouses_of(edit tx, person_id).any(spouse => holders.has(spouse.person_id))
 }
 
 data Correction is Json { donor_id: DonorId }

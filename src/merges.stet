@@ -3,10 +3,9 @@
 import error
 import sql
 import server/db { Tx }
-import ./distinctions
 import ./donors
 import ./ids { DonorId }
-import ./marriages
+import ./ties
 
 type Duplicates = List<DonorId> where 1 <= it.size <= 100
 
@@ -26,11 +25,11 @@ pub fn Merge.verify(self, edit tx: Tx) {
     }
   }
 
-  if marriages.has_couple(edit tx, everyone) {
+  if ties.any_among(edit tx, :marriage, everyone) {
     fail error.conflict("Two of those donors are married to each other.", code: "married")
   }
 
-  if distinctions.has_distinct_pair(edit tx, everyone) {
+  if ties.any_among(edit tx, :distinction, everyone) {
     fail error.conflict("Two of those donors are recorded as different.", code: "distinct")
   }
 }

@@ -6,8 +6,8 @@ import server/db { Tx }
 import ./donors
 import ./gifts
 import ./ids { DonorId, GiftId }
-import ./marriages
 import ./parts { Move, Refusal }
+import ./ties
 import ./values { PositiveCents }
 
 // `from_id` is the record that holds the part, as the gift's parts show it.
@@ -26,7 +26,7 @@ pub fn Reattribution.couple(self, edit tx: Tx) -> List<DonorId> {
 // Tests all but the agreement, which comes after the proposal.
 pub fn Reattribution.verify(self, edit tx: Tx) {
   gift = gifts.find_unvoided(edit tx, @gift_id)
-  if not marriages.has_couple(edit tx, @couple(edit tx)) {
+  if not ties.any_among(edit tx, :marriage, @couple(edit tx)) {
     fail error.conflict("Those donors aren't recorded as married.", code: "not_married")
   }
 
