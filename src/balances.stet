@@ -1,30 +1,56 @@
 // What the campaign holds of people's gifts. Previews and the list of duplicates work from these
 // totals, so that they needn't write anything or wait their turn.
 import sql { Row }
+import server/db { Tx }
 import ./ids { DonorId, ElectionId }
 import ./limits
 import ./values { Cents }
 
-// What's held under one record for one election.
+// What's held under all of a person's records for one election.
 pub data Balance is Row {
-  donor_id: DonorId,
   person_id: DonorId,
   election_id: ElectionId,
   limit_cents: Cents,
   held_cents: Int,
 }
 
-pub fn rows() -> sql.Rows<Balance> {
-  """
-    select donor.id as donor_id, donor.person_id, election.id as election_id, election.limit_cents,
+// A record, and the person whom its gifts are to count for.
+data Giver is Row { id: DonorId, person_id: DonorId }
+
+fn add_up(edit tx: Tx, givers: sql.Rows<Giver>) -> List<Balance> {
+  tx.all<Balance>("""
+    select giver.person_id, election.id as election_id, election.limit_cents,
       sum(part.cents - part.refunded_cents)::bigint as held_cents
-    from donor
-    join part on part.donor_id = donor.id
+    from {givers} giver
+    join part on part.donor_id = giver.id
     join gift on gift.id = part.gift_id
     join election on election.id = gift.election_id
     where gift.voided_by is null
-    group by donor.id, donor.person_id, election.id
-    """
+    group by giver.person_id, election.id
+    """)
+}
+
+pub fn of_everyone(edit tx: Tx) -> List<Balance> {
+  add_up(edit tx, "select id, person_id from donor")
+}
+
+pub fn of_people(edit tx: Tx, person_ids: [DonorId]) -> List<Balance> {
+  add_up(edit tx, "select id, person_id from donor where person_id = any({person_ids})")
+}
+
+// Returns both people's balances, as they'd be if the `leaving` records became the person `new_id`.
+pub fn if_separated(
+  edit tx: Tx,
+  person_id: DonorId,
+  leaving: [DonorId],
+  new_id: DonorId,
+) -> List<Balance> {
+  add_up(edit tx, """
+    select id,
+      case when id in (select unnest({leaving}::bigint[])) then {new_id} else person_id end
+        as person_id
+    from donor where person_id = {person_id}
+    """)
 }
 
 // What the open refund tasks would total, if these were all of one person's balances.
@@ -35,18 +61,10 @@ pub fn excess(balances: [Balance]) -> Int {
     .sum()
 }
 
-// What's held under all of a person's records for one election.
-pub data Total is Row {
-  person_id: DonorId,
-  election_id: ElectionId,
-  limit_cents: Cents,
-  held_cents: Int,
-}
-
-// Takes two people's totals, and returns how much the open refund tasks would rise if they were
+// Takes two people's balances, and returns how much the open refund tasks would rise if they were
 // one.
-pub fn new_excess(one: [Total], other: [Total]) -> Int {
-  one.sum(own => match other.first_where(total => total.election_id == own.election_id) {
+pub fn new_excess(one: [Balance], other: [Balance]) -> Int {
+  one.sum(own => match other.first_where(each => each.election_id == own.election_id) {
     some(theirs) => limits.new_excess(own.held_cents, theirs.held_cents, own.limit_cents)
     none => 0
   })

@@ -6,7 +6,7 @@ import server/db { Page, Tx }
 import server/http
 import server/verbs { Verbs }
 import ./access { Login, Reader }
-import ./balances { Total }
+import ./balances
 import ./donors { Person }
 import ./ids { DonorId }
 import ./matching { Strength }
@@ -51,11 +51,7 @@ fn list_duplicates(
 fn read_register(edit tx: Tx) -> Register {
   Register {
     records: tx.all<Record>("select person_id, name, address from donor"),
-    totals: tx.all<Total>("""
-      select person_id, election_id, limit_cents, sum(held_cents)::bigint as held_cents
-      from {balances.rows()} balance
-      group by person_id, election_id, limit_cents
-      """),
+    balances: balances.of_everyone(edit tx),
     ruled_out: ties.all_pairs(edit tx),
   }
 }

@@ -1,7 +1,7 @@
 // Finding the pairs of people who may be one, and putting them in order. A name that n people share
 // makes n²/2 pairs, so only a page of them is ever kept.
 import sql { Row }
-import ./balances { Total }
+import ./balances { Balance }
 import ./ids { DonorId }
 import ./matching { Block, Key, Strength }
 
@@ -10,7 +10,7 @@ pub data Record is Row { person_id: DonorId, name: Text, address: Text? }
 // Two people, with the lower id first.
 pub data Two is Row { low: DonorId, high: DonorId }
 
-pub data Register { records: List<Record>, totals: List<Total>, ruled_out: List<Two> }
+pub data Register { records: List<Record>, balances: List<Balance>, ruled_out: List<Two> }
 pub data Pair { people: Two, strength: Strength, new_excess_cents: Int }
 
 fn Pair.precedes(self, other: Pair) -> Bool {
@@ -29,7 +29,7 @@ pub fn Register.pairs(self, only: DonorId?, after: Pair?, count: Size) -> List<P
   })
 
   blocks = keyed.group_by(record => record.key.block())
-  (totals, ruled_out) = (@totals.group_by(total => total.person_id), Set.of(@ruled_out))
+  (held, ruled_out) = (@balances.group_by(balance => balance.person_id), Set.of(@ruled_out))
 
   var first = FirstPairs { count }
   for person_id, own in keyed.group_by(record => record.person_id) {
@@ -43,7 +43,7 @@ pub fn Register.pairs(self, only: DonorId?, after: Pair?, count: Size) -> List<P
       if ruled_out.has(people) { continue }
 
       new_excess_cents =
-        balances.new_excess(totals.get(person_id) else [], totals.get(other_id) else [])
+        balances.new_excess(held.get(person_id) else [], held.get(other_id) else [])
       pair = Pair { people, strength, new_excess_cents }
       if after is some(last) and not last.precedes(pair) { continue }
       first.offer(pair)

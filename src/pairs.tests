@@ -6,7 +6,7 @@ const addresses: List<Text?> = [none, "1 Elm St", "2 Oak St"]
 const people = 8
 
 fn any_register(seed: Int) -> Register {
-  var rng = random.new(seed), register = Register { records: [], totals: [], ruled_out: [] }
+  var rng = random.new(seed), register = Register { records: [], balances: [], ruled_out: [] }
   for _ in 0..rng.below(16) {
     register.records.push(Record {
       person_id: DonorId(rng.below(people)),
@@ -24,7 +24,7 @@ fn any_register(seed: Int) -> Register {
 
     for election in 1..=3 {
       if rng.below(3) == 0 { continue }
-      register.totals.push(Total {
+      register.balances.push(Balance {
         person_id: DonorId(id),
         election_id: ElectionId(election),
         limit_cents: election,
@@ -33,17 +33,17 @@ fn any_register(seed: Int) -> Register {
     }
   }
 
-  rng.shuffle(edit register.totals)
+  rng.shuffle(edit register.balances)
   register
 }
 
 // The excess of one person who had all that those people gave.
 fn Register.joint_excess(self, ids: [DonorId]) -> Int {
   [1, 2, 3].sum(election => {
-    counted = @totals.filter(
-      total => ids.has(total.person_id) and total.election_id == ElectionId(election)
+    counted = @balances.filter(
+      balance => ids.has(balance.person_id) and balance.election_id == ElectionId(election)
     )
-    max(counted.sum(total => total.held_cents) - election, 0)
+    max(counted.sum(balance => balance.held_cents) - election, 0)
   })
 }
 

@@ -32,7 +32,7 @@ fn preview_proposal(_: Reader, edit tx: Tx, id: ProposalId) -> Preview {
 }
 
 fn of_merge(edit tx: Tx, merge: Merge) -> Preview {
-  now = balances_of(edit tx, merge.everyone())
+  now = balances.of_people(edit tx, merge.everyone())
   merged = now.map(balance => Balance { ..balance, person_id: merge.keep_id })
   Preview {
     before: standings(edit tx, merge.everyone(), now),
@@ -42,13 +42,9 @@ fn of_merge(edit tx: Tx, merge: Merge) -> Preview {
 
 fn of_separation(edit tx: Tx, separation: Separation) -> Preview {
   person_id = donors.find(edit tx, separation.from_id).person_id
-  leaving = Set.of(separation.followers(edit tx) + [separation.donor_id])
-  now = balances_of(edit tx, [person_id])
-  separated = now.map(balance => Balance {
-    ..balance,
-    person_id: if leaving.has(balance.donor_id) { separation.donor_id } else { person_id },
-  })
-
+  leaving = separation.followers(edit tx) + [separation.donor_id]
+  separated = balances.if_separated(edit tx, person_id, leaving, separation.donor_id)
+  now = separated.map(balance => Balance { ..balance, person_id })
   Preview {
     before: standings(edit tx, [person_id], now),
     after: standings(edit tx, [person_id, separation.donor_id], separated),
@@ -58,30 +54,19 @@ fn of_separation(edit tx: Tx, separation: Separation) -> Preview {
 fn of_reattribution(edit tx: Tx, move: Reattribution) -> Preview {
   couple = move.couple(edit tx)
   election = elections.find(edit tx, gifts.find(edit tx, move.gift_id).election_id)
-  now = balances_of(edit tx, couple)
+  now = balances.of_people(edit tx, couple)
   taken = Balance {
-    donor_id: move.to_id,
     person_id: couple[1],
     election_id: election.id,
     limit_cents: election.limit_cents,
     held_cents: move.cents,
   }
 
-  given = Balance {
-    ..taken,
-    donor_id: move.from_id,
-    person_id: couple[0],
-    held_cents: -taken.held_cents,
-  }
-
+  given = Balance { ..taken, person_id: couple[0], held_cents: -taken.held_cents }
   Preview {
     before: standings(edit tx, couple, now),
     after: standings(edit tx, couple, now + [given, taken]),
   }
-}
-
-fn balances_of(edit tx: Tx, person_ids: [DonorId]) -> List<Balance> {
-  tx.all<Balance>("select * from {balances.rows()} own where person_id = any({person_ids})")
 }
 
 fn standings(edit tx: Tx, person_ids: [DonorId], held: [Balance]) -> List<Standing> {
