@@ -7,9 +7,9 @@ import server/verbs { Verbs }
 import ./access { Login, Worker }
 import ./donors { Donor }
 import ./ids { DonorId }
+import ./open_tasks
 import ./proposals
 import ./recheck
-import ./refunds
 import ./reports
 import ./values { Words }
 
@@ -68,5 +68,5 @@ fn verify_volunteer_may_change(edit tx: Tx, donor: Donor, new: Donor) {
 
 // The treasurer is about to pay this person, or to approve a change, under the details they have.
 fn awaits_treasurer(edit tx: Tx, person_id: DonorId) -> Bool {
-  refunds.has_open_task(edit tx, person_id) or proposals.is_named_in_pending(edit tx, person_id)
+  open_tasks.exist_for(edit tx, person_id) or proposals.is_named_in_pending(edit tx, person_id)
 }

@@ -13,8 +13,8 @@ import ./elections { Election }
 import ./ids { DonorId, ElectionId, GiftId }
 import ./limits
 import ./marriages { Spouse }
+import ./open_tasks { task_on_part }
 import ./pledges { Pledge }
-import ./recheck { task_on_part }
 import ./refunds { Refund }
 import ./values { Cents }
 

@@ -5,7 +5,6 @@ import sql { Row }
 import time { Date }
 import server/db { Page, Tx }
 import server/http
-import server/row
 import server/row_ids
 import server/verbs { Verbs }
 import ./access { Login, Reader, Treasurer }
@@ -13,7 +12,8 @@ import ./calendar
 import ./donors { Person }
 import ./gifts
 import ./ids { DonorId, ElectionId, GiftId, RefundId }
-import ./recheck { task_on_part }
+import ./open_tasks
+import ./recheck
 import ./values { Cents, Paging }
 
 pub fn add_routes(edit router: http.Router<Login>) {
@@ -57,16 +57,6 @@ pub fn rows() -> sql.Rows<Refund> {
 
 fn find(edit tx: Tx, id: RefundId) -> Refund { error.found(tx.find<Refund>(rows(), id)) }
 
-pub fn has_open_task(edit tx: Tx, person_id: DonorId) -> Bool {
-  row.required(tx.one<Bool>("""
-    select exists (
-      select 1 from donor
-      join part on part.donor_id = donor.id
-      cross join lateral ({task_on_part}) task
-      where donor.person_id = {person_id})
-    """))
-}
-
 data Filter is http.Query { status: Status? = none }
 
 fn list_refunds(_: Reader, filter: Filter, paging: Paging) -> Page<Refund> {
@@ -79,22 +69,12 @@ fn list_refunds(_: Reader, filter: Filter, paging: Paging) -> Page<Refund> {
 
 data Payment is Json { paid_on: Date }
 
-// What the open task on this one's part is for, or 0 if there's none.
-fn owed_on_part(edit tx: Tx, id: RefundId) -> Cents {
-  tx.one<Cents>("""
-    select open.cents
-    from refund task join refund open on open.part_id = task.part_id and open.status = 'open'
-    where task.id = {id}
-    """)
-    else 0
-}
-
 // Records that the money has gone back. Its check may have been sent before the task was replaced,
 // so a canceled task can be paid too, as long as all of it is still owed.
 fn pay_refund(treasurer: Treasurer, edit tx: Tx, id: RefundId, payment: Payment) -> Refund {
   calendar.refuse_before_any_gift("paid_on", payment.paid_on)
   refund = find(edit tx, id)
-  if refund.status == :paid or refund.cents > owed_on_part(edit tx, id) {
+  if refund.status == :paid or refund.cents > open_tasks.owed_on_part(edit tx, id) {
     fail error.conflict("That refund is already {refund.status}.", code: "not_open")
   }
 
