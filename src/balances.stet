@@ -38,19 +38,9 @@ pub fn of_people(edit tx: Tx, person_ids: [DonorId]) -> List<Balance> {
   add_up(edit tx, "select id, person_id from donor where person_id = any({person_ids})")
 }
 
-// Returns both people's balances, as they'd be if the `leaving` records became the person `new_id`.
-pub fn if_separated(
-  edit tx: Tx,
-  person_id: DonorId,
-  leaving: [DonorId],
-  new_id: DonorId,
-) -> List<Balance> {
-  add_up(edit tx, """
-    select id,
-      case when id in (select unnest({leaving}::bigint[])) then {new_id} else person_id end
-        as person_id
-    from donor where person_id = {person_id}
-    """)
+// The balances that each of those people's records would have, as a person by itself.
+pub fn of_each_record(edit tx: Tx, person_ids: [DonorId]) -> List<Balance> {
+  add_up(edit tx, "select id, id as person_id from donor where person_id = any({person_ids})")
 }
 
 // What the open refund tasks would total, if these were all of one person's balances.

@@ -15,7 +15,7 @@ pub fn add_routes(edit router: http.Router<Login>) {
   router.change("DELETE /distinctions/:id", remove_distinction)
 }
 
-pub data OtherPerson is Json, Row {
+pub data OtherPerson is Json {
   distinction_id: DistinctionId,
   person_id: DonorId,
   name: Text,
@@ -23,12 +23,12 @@ pub data OtherPerson is Json, Row {
 }
 
 pub fn distinct_from(edit tx: Tx, person_id: DonorId) -> List<OtherPerson> {
-  tx.all<OtherPerson>("""
-    select tie_id as distinction_id, person_id, name, reason
-    from {ties.others(:distinction, [person_id])} other
-    join distinction on distinction.id = tie_id
-    order by tie_id
-    """)
+  ties.others(edit tx, :distinction, [person_id]).map(other => OtherPerson {
+    distinction_id: DistinctionId(other.tie_id),
+    person_id: other.person_id,
+    name: other.name,
+    reason: other.reason else panic("every distinction has a reason"),
+  })
 }
 
 data NewDistinction is Json { donor_id: DonorId, other_id: DonorId, reason: Words }

@@ -14,14 +14,15 @@ pub fn add_routes(edit router: http.Router<Login>) {
   router.change("DELETE /marriages/:id", remove_marriage)
 }
 
-pub data Spouse is Json, Row { marriage_id: Int, person_id: DonorId, name: Text }
+pub data Spouse is Json { marriage_id: Int, person_id: DonorId, name: Text }
 
 // Someone may have several, as when their spouse has two records that aren't merged yet.
 pub fn spouses_of(edit tx: Tx, person_id: DonorId) -> List<Spouse> {
-  tx.all<Spouse>("""
-    select tie_id as marriage_id, person_id, name
-    from {ties.others(:marriage, [person_id])} spouse order by tie_id
-    """)
+  ties.others(edit tx, :marriage, [person_id]).map(other => Spouse {
+    marriage_id: other.tie_id,
+    person_id: other.person_id,
+    name: other.name,
+  })
 }
 
 data NewMarriage is Json { donor_id: DonorId, spouse_id: DonorId }

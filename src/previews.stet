@@ -42,9 +42,14 @@ fn of_merge(edit tx: Tx, merge: Merge) -> Preview {
 
 fn of_separation(edit tx: Tx, separation: Separation) -> Preview {
   person_id = donors.find(edit tx, separation.from_id).person_id
-  leaving = separation.followers(edit tx) + [separation.donor_id]
-  separated = balances.if_separated(edit tx, person_id, leaving, separation.donor_id)
-  now = separated.map(balance => Balance { ..balance, person_id })
+  leaving = Set.of(separation.followers(edit tx) + [separation.donor_id])
+  by_record = balances.of_each_record(edit tx, [person_id])
+  now = by_record.map(balance => Balance { ..balance, person_id })
+  separated = by_record.map(balance => Balance {
+    ..balance,
+    person_id: if leaving.has(balance.person_id) { separation.donor_id } else { person_id },
+  })
+
   Preview {
     before: standings(edit tx, [person_id], now),
     after: standings(edit tx, [person_id, separation.donor_id], separated),

@@ -9,35 +9,36 @@ import ./pairs { Two }
 
 pub type Kind = marriage | distinction
 
-data Tie is Row { id: Int, donor_id: DonorId, other_id: DonorId }
+// Only a distinction has a reason.
+data Tie is Row { id: Int, donor_id: DonorId, other_id: DonorId, reason: Text? }
 
 fn Kind.rows(self) -> sql.Rows<Tie> {
   match self {
-    :marriage => "select id, donor_id, spouse_id as other_id from marriage"
-    :distinction => "select id, donor_id, other_id from distinction"
+    :marriage => "select id, donor_id, spouse_id as other_id, null::text as reason from marriage"
+    :distinction => "select id, donor_id, other_id, reason from distinction"
   }
 }
 
 // The person at a tie's other end.
-pub data Other is Row { tie_id: Int, person_id: DonorId, name: Text }
+pub data Other is Row { tie_id: Int, person_id: DonorId, name: Text, reason: Text? }
 
 // Merges can leave two people with several ties of one kind, and then this has each.
-pub fn others(kind: Kind, person_ids: [DonorId]) -> sql.Rows<Other> {
-  """
-    select tie.id as tie_id, other.person_id, kept.name
+pub fn others(edit tx: Tx, kind: Kind, person_ids: [DonorId]) -> List<Other> {
+  tx.all<Other>("""
+    select tie.id as tie_id, other.person_id, kept.name, tie.reason
     from donor own
     join {kind.rows()} tie on tie.donor_id = own.id or tie.other_id = own.id
     join donor other
       on other.id = case when tie.donor_id = own.id then tie.other_id else tie.donor_id end
     join donor kept on kept.id = other.person_id
     where own.person_id = any({person_ids})
-    """
+    order by tie.id
+    """)
 }
 
 // Whether any two of those people have a tie of that kind.
 pub fn any_among(edit tx: Tx, kind: Kind, person_ids: [DonorId]) -> Bool {
-  tied = tx.all<DonorId>("select person_id from {others(kind, person_ids)} other")
-  tied.any(person_id => person_ids.has(person_id))
+  others(edit tx, kind, person_ids).any(other => person_ids.has(other.person_id))
 }
 
 // A new tie needs the records of two people who have none of its kind.
