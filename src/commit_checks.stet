@@ -1,5 +1,6 @@
-// Migrations that have the database check refund tasks and amendments before each commit. They
-// state what's due in their own words, so a slip in recheck.stet or its queries is refused too.
+// How the database checks refund tasks and amendments before each commit. The views here state
+// what's due in their own words, so a slip in recheck.stet or its queries is refused too. Each
+// constant is a migration that has run, and database.stet has their order.
 //
 // These aren't db_rules, which check a rule again for each row that's written. That would read all
 // of a person's gifts for each of their tasks, and make filing several times as slow. Here a write
@@ -32,7 +33,40 @@ pub const make_writers_take_turns = db.step(
     """,
 )
 
-// A part's open task is for as much of the person's excess as their later gifts don't cover.
+// The view wrong_task, as it is today. A part's open task has to be for as much of its person's
+// excess as their later parts don't cover, and the view lists each part where it isn't. A task is
+// looked up by its part and not by a join, so that stale statistics can't make this slow.
+pub const check_tasks_part_by_part = db.step(
+  "check_tasks_part_by_part",
+  """
+    create or replace view wrong_task as
+    select person_id, election_id, part_id
+    from (
+      select donor.person_id, gift.election_id, part.id as part_id, held,
+        coalesce((select cents from refund where part_id = part.id and status = 'open'), 0)
+          as tasked,
+        sum(held) over allowance - election.limit_cents as excess,
+        sum(held) over (
+          allowance order by gift.received_on desc, gift.id desc, part.ordinal desc, part.id desc
+        ) - held as held_of_later
+      from donor
+      join part on part.donor_id = donor.id
+      join gift on gift.id = part.gift_id
+      join election on election.id = gift.election_id
+      cross join lateral (
+        select case when gift.voided_by is null then part.cents - part.refunded_cents else 0 end
+      ) holding (held)
+      window allowance as (partition by donor.person_id, gift.election_id)
+    ) counted
+    where tasked <> least(held, greatest(excess - held_of_later, 0))
+    """,
+)
+
+// The triggers that refuse a commit if wrong_task has a row for a person or an election that the
+// commit touched.
+//
+// This step's first statement is history. It's the first wrong_task, which the one above has
+// replaced, and it's only here because a step that has run can't be split.
 pub const check_refund_tasks = db.step(
   "check_refund_tasks",
   """
@@ -225,59 +259,5 @@ pub const check_amendments = db.step(
       initially deferred for each row execute function check_lines();
     create constraint trigger reports_match_register after insert on report
       initially deferred for each row execute function check_lines()
-    """,
-)
-
-// The same wrong_task, but a gift's parts go by their ordinals.
-pub const check_tasks_by_ordinal = db.step(
-  "check_tasks_by_ordinal",
-  """
-    create or replace view wrong_task as
-    select person_id, election_id, part_id
-    from (
-      select donor.person_id, gift.election_id, part.id as part_id, held,
-        coalesce(refund.cents, 0) as tasked,
-        sum(held) over allowance - election.limit_cents as excess,
-        sum(held) over (
-          allowance order by gift.received_on desc, gift.id desc, part.ordinal desc, part.id desc
-        ) - held as held_of_later
-      from donor
-      join part on part.donor_id = donor.id
-      join gift on gift.id = part.gift_id
-      join election on election.id = gift.election_id
-      left join refund on refund.part_id = part.id and refund.status = 'open'
-      cross join lateral (
-        select case when gift.voided_by is null then part.cents - part.refunded_cents else 0 end
-      ) holding (held)
-      window allowance as (partition by donor.person_id, gift.election_id)
-    ) counted
-    where tasked <> least(held, greatest(excess - held_of_later, 0))
-    """,
-)
-
-// The same again, but each part's task is looked up by itself, whatever the statistics say.
-pub const check_tasks_part_by_part = db.step(
-  "check_tasks_part_by_part",
-  """
-    create or replace view wrong_task as
-    select person_id, election_id, part_id
-    from (
-      select donor.person_id, gift.election_id, part.id as part_id, held,
-        coalesce((select cents from refund where part_id = part.id and status = 'open'), 0)
-          as tasked,
-        sum(held) over allowance - election.limit_cents as excess,
-        sum(held) over (
-          allowance order by gift.received_on desc, gift.id desc, part.ordinal desc, part.id desc
-        ) - held as held_of_later
-      from donor
-      join part on part.donor_id = donor.id
-      join gift on gift.id = part.gift_id
-      join election on election.id = gift.election_id
-      cross join lateral (
-        select case when gift.voided_by is null then part.cents - part.refunded_cents else 0 end
-      ) holding (held)
-      window allowance as (partition by donor.person_id, gift.election_id)
-    ) counted
-    where tasked <> least(held, greatest(excess - held_of_later, 0))
     """,
 )

@@ -1,10 +1,11 @@
 // The tables, and the rules that the database keeps whichever route writes to it. Those about
-// refund tasks and amendments are in commit_checks.stet.
+// refund tasks and amendments are in commit_checks.stet, and past ones in retired_rules.stet.
 import server/db
 import server/db_rules
 import server/idempotency_sql
 import server/tables
 import ./commit_checks
+import ./retired_rules
 
 pub type Migrations {}
 
@@ -104,11 +105,7 @@ pub Migrations is db.Schema {
         alter table part add refunded_cents bigint not null default 0
         """,
     ),
-    db_rules.on_update(
-      "refund_is_closed_once",
-      "refund",
-      "old.status = 'open' and new.cents = old.cents and new.part_id = old.part_id",
-    ),
+    retired_rules.refund_is_closed_once,
     db_rules.always(
       "refunds_fit_part",
       "part",
@@ -250,21 +247,7 @@ pub Migrations is db.Schema {
     ),
     db_rules.on_delete("refund_is_kept", "refund", "false"),
     db_rules.on_insert("refund_begins_open", "refund", "new.status = 'open'"),
-    // A second refund of one excess would take the person below the limit.
-    db_rules.on_update(
-      "only_excess_is_paid",
-      "part",
-      """
-        new.refunded_cents = old.refunded_cents or (
-          select sum(part.cents - part.refunded_cents) >= min(election.limit_cents)
-          from donor
-          join part on part.donor_id = donor.id
-          join gift on gift.id = part.gift_id and gift.voided_by is null
-          join election on election.id = gift.election_id
-          where donor.person_id = (select person_id from donor where id = new.donor_id)
-            and election.id = (select election_id from gift where id = new.gift_id))
-        """,
-    ),
+    retired_rules.only_excess_is_paid,
     // A refund names only its part. These keep it about the same donor and the same gift.
     db_rules.on_update(
       "part_stays_put",
@@ -272,15 +255,7 @@ pub Migrations is db.Schema {
       "new.id = old.id and new.gift_id = old.gift_id and new.donor_id = old.donor_id",
     ),
     db_rules.on_delete("part_is_kept", "part", "false"),
-    db_rules.on_update(
-      "gift_is_only_voided",
-      "gift",
-      """
-        old.voided_by is null and new.donor_id = old.donor_id and new.cents = old.cents
-        and new.election_id = old.election_id and new.received_on = old.received_on
-        and new.pledge_id is not distinct from old.pledge_id and new.entered_by = old.entered_by
-        """,
-    ),
+    retired_rules.gift_is_only_voided,
     db_rules.always(
       "void_gift_has_no_refund",
       "gift",
@@ -419,24 +394,7 @@ pub Migrations is db.Schema {
           change->>'kind' <> 'reattribution' or ((change->>'cents')::bigint > 0) is true)
         """,
     ),
-    // An excess falls on the latest gifts first. So a payment was owed on its part exactly if that
-    // part and the person's earlier ones still reach the limit without it.
-    db_rules.on_update(
-      "payment_was_owed",
-      "part",
-      """
-        new.refunded_cents = old.refunded_cents or (
-          select sum(part.cents - part.refunded_cents) >= min(election.limit_cents)
-          from donor
-          join part on part.donor_id = donor.id
-          join gift on gift.id = part.gift_id and gift.voided_by is null
-          join election on election.id = gift.election_id
-          where donor.person_id = (select person_id from donor where id = new.donor_id)
-            and election.id = (select election_id from gift where id = new.gift_id)
-            and (gift.received_on, gift.id, part.id)
-              <= ((select received_on from gift where id = new.gift_id), new.gift_id, new.id))
-        """,
-    ),
+    retired_rules.payment_was_owed,
     db_rules.drop("only_excess_is_paid"),
     // An open task can be canceled or paid, and a canceled one can only be paid.
     db_rules.on_update(
@@ -496,20 +454,7 @@ pub Migrations is db.Schema {
         or not exists (select 1 from proposal where gift_id = new.id and status = 'approved')
         """,
     ),
-    // That would put it in the spouse's name with no agreement.
-    db_rules.on_update(
-      "gift_is_not_corrected_to_spouse",
-      "gift",
-      """
-        new.donor_id = old.donor_id or not exists (
-          select 1 from donor own
-          join marriage on marriage.donor_id = own.id or marriage.spouse_id = own.id
-          join donor other on other.id in (marriage.donor_id, marriage.spouse_id)
-          where own.person_id = (select person_id from donor where id = old.donor_id)
-            and other.person_id = (select person_id from donor where id = new.donor_id)
-            and other.id <> own.id)
-        """,
-    ),
+    retired_rules.gift_is_not_corrected_to_spouse,
     db_rules.drop("gift_is_only_voided"),
     // A gift's parts are in order of ordinal, and then of id, since earlier releases' all have 0.
     // One that a correction has emptied has none, so it's the newest if it's filled again.
@@ -521,7 +466,7 @@ pub Migrations is db.Schema {
           add constraint filled_part_has_ordinal check (ordinal is not null or cents = 0)
         """,
     ),
-    commit_checks.check_tasks_by_ordinal,
+    retired_rules.check_tasks_by_ordinal,
     db_rules.on_update(
       "payment_was_owed_in_order",
       "part",
