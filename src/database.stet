@@ -1,11 +1,16 @@
-// The tables, and the rules that the database keeps whichever route writes to it. Those about
-// refund tasks and amendments are in commit_checks.stet, and past ones in retired_rules.stet.
+// The database's migrations, in the order that they run. What holds today is in three places:
+// - The tables and their constraints are written out here. No constraint has been dropped.
+// - row_rules.stet has the rules that a constraint can't state.
+// - commit_checks.stet has the checks of refund tasks and amendments.
+//
+// The steps from retired_rules.stet are history, and a later step drops or replaces each of them.
 import server/db
 import server/db_rules
 import server/idempotency_sql
 import server/tables
 import ./commit_checks
 import ./retired_rules
+import ./row_rules
 
 pub type Migrations {}
 
@@ -76,11 +81,8 @@ pub Migrations is db.Schema {
         create index on part (donor_id)
         """,
     ),
-    db_rules.always(
-      "parts_total_gift",
-      "gift",
-      "cents = (select sum(part.cents) from part where part.gift_id = gift.id)",
-    ),
+    row_rules.parts_total_gift,
+    // unindex_refunds_by_status, below, drops the last of these indexes.
     db.step(
       "create_refund",
       """
@@ -106,18 +108,7 @@ pub Migrations is db.Schema {
         """,
     ),
     retired_rules.refund_is_closed_once,
-    db_rules.always(
-      "refunds_fit_part",
-      "part",
-      """
-        refunded_cents = (
-          select coalesce(sum(refund.cents), 0) from refund
-          where refund.part_id = part.id and refund.status = 'paid')
-        and cents - refunded_cents >= (
-          select coalesce(sum(refund.cents), 0) from refund
-          where refund.part_id = part.id and refund.status = 'open')
-        """,
-    ),
+    row_rules.refunds_fit_part,
     // merged_into is one link of a chain of merges, and kept_id is the end of that chain.
     db.step(
       "create_proposal",
@@ -202,16 +193,11 @@ pub Migrations is db.Schema {
         create index on report_line (gift_id)
         """,
     ),
-    db_rules.on_update("report_is_final", "report", "false"),
-    db_rules.on_delete("report_is_kept", "report", "false"),
-    db_rules.on_update("report_line_is_final", "report_line", "false"),
-    db_rules.on_delete("report_line_is_kept", "report_line", "false"),
-    // Filing uses every number up to line_count, so this leaves no room for another line.
-    db_rules.on_insert(
-      "report_line_was_filed",
-      "report_line",
-      "new.number <= (select line_count from report where id = new.report_id)",
-    ),
+    row_rules.report_is_final,
+    row_rules.report_is_kept,
+    row_rules.report_line_is_final,
+    row_rules.report_line_is_kept,
+    row_rules.report_line_was_filed,
     db.step(
       "create_amendment",
       """
@@ -235,8 +221,8 @@ pub Migrations is db.Schema {
         create index on amendment (gift_id)
         """,
     ),
-    db_rules.on_update("amendment_is_final", "amendment", "false"),
-    db_rules.on_delete("amendment_is_kept", "amendment", "false"),
+    row_rules.amendment_is_final,
+    row_rules.amendment_is_kept,
     // Every change begins by locking this one row.
     db.step(
       "create_writing_turn",
@@ -245,25 +231,13 @@ pub Migrations is db.Schema {
         insert into writing_turn values (1)
         """,
     ),
-    db_rules.on_delete("refund_is_kept", "refund", "false"),
-    db_rules.on_insert("refund_begins_open", "refund", "new.status = 'open'"),
+    row_rules.refund_is_kept,
+    row_rules.refund_begins_open,
     retired_rules.only_excess_is_paid,
-    // A refund names only its part. These keep it about the same donor and the same gift.
-    db_rules.on_update(
-      "part_stays_put",
-      "part",
-      "new.id = old.id and new.gift_id = old.gift_id and new.donor_id = old.donor_id",
-    ),
-    db_rules.on_delete("part_is_kept", "part", "false"),
+    row_rules.part_stays_put,
+    row_rules.part_is_kept,
     retired_rules.gift_is_only_voided,
-    db_rules.always(
-      "void_gift_has_no_refund",
-      "gift",
-      """
-        voided_by is null
-        or not exists (select 1 from part where part.gift_id = gift.id and part.refunded_cents > 0)
-        """,
-    ),
+    row_rules.void_gift_has_no_refund,
     // The next rule needs a column to find a gift's proposals by, or each would check every part.
     // A rewrite can't lose a write here, since changes run at read committed.
     db.step(
@@ -274,109 +248,28 @@ pub Migrations is db.Schema {
         create index on proposal (gift_id)
         """,
     ).rewrite_while_serving(),
-    // A part is what was entered under its donor, with what approved reattributions have moved.
-    // Each of those has an agreement, by reattribution_is_agreed.
-    db_rules.always(
-      "part_follows_agreements",
-      "part",
-      """
-        cents = (
-          select case when gift.donor_id = part.donor_id then gift.cents else 0 end
-          from gift where gift.id = part.gift_id
-        ) + (
-          select coalesce(sum((change->>'cents')::bigint * case part.donor_id
-            when (change->>'to_id')::bigint then 1
-            when (change->>'from_id')::bigint then -1
-            else 0 end), 0)
-          from proposal
-          where proposal.gift_id = part.gift_id and status = 'approved'
-            and change->>'kind' = 'reattribution')
-        """,
-    ),
-    db_rules.on_insert("proposal_begins_pending", "proposal", "new.status = 'pending'"),
-    db_rules.on_update("proposal_is_decided_once", "proposal", "old.status = 'pending'"),
-    db_rules.on_update(
-      "proposal_keeps_its_terms",
-      "proposal",
-      "new.change = old.change and (old.agreement is null or new.agreement = old.agreement)",
-    ),
-    db_rules.on_update(
-      "treasurer_decides",
-      "proposal",
-      """
-        new.status = 'pending'
-        or exists (select 1 from account where id = new.decided_by and role = 'treasurer')
-        """,
-    ),
-    db_rules.on_delete("proposal_is_kept", "proposal", "false"),
-    // Every link of a chain has the same person, so that's its end, as long as it has one.
-    db_rules.always(
-      "kept_record_ends_chain",
-      "donor",
-      """
-        kept_id is null
-        or kept_id = (select target.person_id from donor target where target.id = donor.merged_into)
-        """,
-    ),
-    db_rules.on_insert("donor_begins_unmerged", "donor", "new.merged_into is null"),
-    db_rules.on_update(
-      "merges_have_no_loop",
-      "donor",
-      """
-        new.merged_into is not distinct from old.merged_into or exists (
-          with recursive chain as (
-            select merged_into from donor where id = new.id
-            union
-            select donor.merged_into from donor join chain on donor.id = chain.merged_into)
-          select 1 from chain where chain.merged_into is null)
-        """,
-    ),
-    db_rules.on_delete("donor_is_kept", "donor", "false"),
-    // Merging a couple would put one's gifts in the other's name, with no agreement.
-    db_rules.always(
-      "spouses_are_two_people",
-      "marriage",
-      """
-        (select person_id from donor where donor.id = marriage.donor_id)
-          <> (select person_id from donor where donor.id = marriage.spouse_id)
-        """,
-    ),
+    row_rules.part_follows_agreements,
+    row_rules.proposal_begins_pending,
+    row_rules.proposal_is_decided_once,
+    row_rules.proposal_keeps_its_terms,
+    row_rules.treasurer_decides,
+    row_rules.proposal_is_kept,
+    row_rules.kept_record_ends_chain,
+    row_rules.donor_begins_unmerged,
+    row_rules.merges_have_no_loop,
+    row_rules.donor_is_kept,
+    row_rules.spouses_are_two_people,
     db.step(
       "index_approved_changes",
       "create index on proposal using gin (change jsonb_path_ops) where status = 'approved'",
     ),
-    // A link stands exactly if it has one more approved merge than it has approved separations.
-    db_rules.on_update(
-      "links_follow_approvals",
-      "donor",
-      """
-        new.merged_into is not distinct from old.merged_into or not exists (
-          select 1 from donor target
-          where target.id in (old.merged_into, new.merged_into)
-            and case when target.id = new.merged_into then 1 else 0 end <> (
-              select count(*) from proposal
-              where status = 'approved' and change @> jsonb_build_object(
-                'kind', 'merge', 'keep_id', target.id, 'duplicate_ids', jsonb_build_array(new.id))
-            ) - (
-              select count(*) from proposal
-              where status = 'approved' and change @> jsonb_build_object(
-                'kind', 'separation', 'from_id', target.id, 'donor_id', new.id)))
-        """,
-    ),
+    row_rules.links_follow_approvals,
     commit_checks.make_writers_take_turns,
     commit_checks.check_refund_tasks,
     commit_checks.check_amendments,
-    // So no day is in two reports, and none is skipped.
-    db_rules.on_insert(
-      "report_follows_the_last",
-      "report",
-      """
-        new.starts_after is not distinct from (select max(through) from report where id <> new.id)
-        """,
-    ),
-    // A foreign key lets one statement delete a row and add it again, which no update's check sees.
-    db_rules.on_delete("gift_is_kept", "gift", "false"),
-    db_rules.on_delete("election_is_kept", "election", "false"),
+    row_rules.report_follows_the_last,
+    row_rules.gift_is_kept,
+    row_rules.election_is_kept,
     // A stored token would still let its holder in after ADMIN_TOKEN was changed.
     db.step(
       "admin_has_no_stored_token",
@@ -396,15 +289,7 @@ pub Migrations is db.Schema {
     ),
     retired_rules.payment_was_owed,
     db_rules.drop("only_excess_is_paid"),
-    // An open task can be canceled or paid, and a canceled one can only be paid.
-    db_rules.on_update(
-      "refund_only_advances",
-      "refund",
-      """
-        (old.status = 'open' or (old.status = 'canceled' and new.status = 'paid'))
-        and new.id = old.id and new.cents = old.cents and new.part_id = old.part_id
-        """,
-    ),
+    row_rules.refund_only_advances,
     db_rules.drop("refund_is_closed_once"),
     // Earlier payments have none, since nothing kept the details that they were sent to.
     db.step(
@@ -427,33 +312,9 @@ pub Migrations is db.Schema {
         create index on distinction (other_id)
         """,
     ),
-    db_rules.always(
-      "distinct_records_are_two_people",
-      "distinction",
-      """
-        (select person_id from donor where donor.id = distinction.donor_id)
-          <> (select person_id from donor where donor.id = distinction.other_id)
-        """,
-    ),
-    db_rules.on_update(
-      "gift_keeps_its_terms",
-      "gift",
-      """
-        old.voided_by is null and new.id = old.id and new.cents = old.cents
-        and new.election_id = old.election_id and new.received_on = old.received_on
-        and new.pledge_id is not distinct from old.pledge_id and new.entered_by = old.entered_by
-        """,
-    ),
-    // So by part_follows_agreements, all of a corrected gift is in its new donor's part, and by
-    // refunds_fit_part, none of it was refunded under the old one.
-    db_rules.on_update(
-      "reattributed_gift_keeps_donor",
-      "gift",
-      """
-        new.donor_id = old.donor_id
-        or not exists (select 1 from proposal where gift_id = new.id and status = 'approved')
-        """,
-    ),
+    row_rules.distinct_records_are_two_people,
+    row_rules.gift_keeps_its_terms,
+    row_rules.reattributed_gift_keeps_donor,
     retired_rules.gift_is_not_corrected_to_spouse,
     db_rules.drop("gift_is_only_voided"),
     // A gift's parts are in order of ordinal, and then of id, since earlier releases' all have 0.
@@ -467,42 +328,9 @@ pub Migrations is db.Schema {
         """,
     ),
     retired_rules.check_tasks_by_ordinal,
-    db_rules.on_update(
-      "payment_was_owed_in_order",
-      "part",
-      """
-        new.refunded_cents = old.refunded_cents or (
-          select sum(part.cents - part.refunded_cents) >= min(election.limit_cents)
-          from donor
-          join part on part.donor_id = donor.id
-          join gift on gift.id = part.gift_id and gift.voided_by is null
-          join election on election.id = gift.election_id
-          where donor.person_id = (select person_id from donor where id = new.donor_id)
-            and election.id = (select election_id from gift where id = new.gift_id)
-            and (gift.received_on, gift.id, part.ordinal, part.id) <= (
-              (select received_on from gift where id = new.gift_id),
-              new.gift_id, new.ordinal, new.id))
-        """,
-    ),
+    row_rules.payment_was_owed_in_order,
     db_rules.drop("payment_was_owed"),
-    // A gift keeps a part for each record that it has ever been under.
-    db_rules.on_update(
-      "gift_never_reaches_spouse",
-      "gift",
-      """
-        new.donor_id = old.donor_id
-        or (select person_id from donor where id = new.donor_id)
-          = (select person_id from donor where id = old.donor_id)
-        or not exists (
-          select 1 from part
-          join donor holder on holder.id = part.donor_id
-          join donor own on own.person_id = holder.person_id
-          join marriage on marriage.donor_id = own.id or marriage.spouse_id = own.id
-          join donor other on other.id in (marriage.donor_id, marriage.spouse_id)
-          where part.gift_id = new.id and other.id <> own.id
-            and other.person_id = (select person_id from donor where id = new.donor_id))
-        """,
-    ),
+    row_rules.gift_never_reaches_spouse,
     db_rules.drop("gift_is_not_corrected_to_spouse"),
     // One change can open thousands of tasks while the statistics still say that none is open.
     // Postgres would then look for each part's task among all the open ones, if an index let it.
