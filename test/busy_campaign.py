@@ -1,30 +1,20 @@
 #!/usr/bin/env python3
 """Has many volunteers work at once through two copies of the built server, on one database."""
-import json
-import os
-import subprocess
-import time
-import urllib.request
 from concurrent.futures import ThreadPoolExecutor
 from itertools import cycle
 
-TOKEN = "the-treasurers-token-for-this-test"
-PORTS = [int(os.environ["PORT"]), int(os.environ["PORT"]) + 1]
+import harness
+
+PORTS = [harness.PORT, harness.PORT + 1]
 DONORS = 101  # As many as one merge can join.
 GIFTS = 2020
 CENTS = 100_000_000_000  # The largest gift, and the largest limit.
 ports = cycle(PORTS)
 
 
-def call(path, body=None, method=None, port=None):
-    request = urllib.request.Request(
-        f"http://127.0.0.1:{port or next(ports)}{path}",
-        data=None if body is None else json.dumps(body).encode(),
-        headers={"Authorization": f"Bearer {TOKEN}", "Content-Type": "application/json"},
-        method=method,
-    )
-    with urllib.request.urlopen(request, timeout=60) as reply:
-        return json.load(reply)
+def call(path, body=None, method=None):
+    """Requests go to the two copies in turn."""
+    return harness.call(path, body, method, port=next(ports))
 
 
 def all_pages(path, query=""):
@@ -34,15 +24,6 @@ def all_pages(path, query=""):
         items += page["items"]
         after = page.get("next")
     return items
-
-
-def wait_until_up(port):
-    for _ in range(300):
-        try:
-            return call("/elections", port=port)
-        except OSError:
-            time.sleep(0.1)
-    raise SystemExit("the server didn't start")
 
 
 def add_donor(number):
@@ -90,16 +71,5 @@ def run_campaign(volunteers):
     assert len(all_pages("/refunds", "status=open")) == GIFTS
 
 
-servers = [
-    subprocess.Popen([os.environ["PROGRAM"]], env={**os.environ, "PORT": str(port), "ADMIN_TOKEN": TOKEN})
-    for port in PORTS
-]
-try:
-    for port in PORTS:
-        wait_until_up(port)
-    with ThreadPoolExecutor(24) as pool:
-        run_campaign(pool)
-finally:
-    for server in servers:
-        server.terminate()
-        server.wait()
+with harness.serving(PORTS), ThreadPoolExecutor(24) as pool:
+    run_campaign(pool)

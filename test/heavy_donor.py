@@ -1,29 +1,9 @@
 #!/usr/bin/env python3
 """Makes each kind of amendment for a person with very many gifts and the longest details."""
-import json
-import os
-import subprocess
-import time
-import urllib.request
+from harness import call, load_gifts, serving, sql
 
-TOKEN = "the-treasurers-token-for-this-test"
 GIFTS = 10_000
 LONGEST = {field: "𠮷" * 300 for field in ["name", "address", "occupation", "employer"]}
-
-
-def call(path, body=None, method=None):
-    request = urllib.request.Request(
-        os.environ["URL"] + path,
-        data=None if body is None else json.dumps(body).encode(),
-        headers={"Authorization": f"Bearer {TOKEN}", "Content-Type": "application/json"},
-        method=method,
-    )
-    with urllib.request.urlopen(request, timeout=60) as reply:
-        return json.load(reply)
-
-
-def sql(statement):
-    return subprocess.check_output(["psql", "-XAtc", statement, os.environ["DATABASE_URL"]], text=True)
 
 
 def entries_made(path, body=None, method=None):
@@ -36,27 +16,10 @@ def propose(**change):
     return f"/proposals/{call('/proposals', change)['id']}"
 
 
-def wait_until_up():
-    for _ in range(300):
-        try:
-            return call("/elections")
-        except OSError:
-            time.sleep(0.1)
-    raise SystemExit("the server didn't start")
-
-
 def run_campaign():
     election = call("/elections", {"name": "Primary", "limit_cents": GIFTS})["id"]
     heavy, other = (call("/donors", LONGEST)["id"] for _ in range(2))
-
-    # Entering these one by one would take many minutes.
-    sql(f"""
-        with entered as (
-          insert into gift (donor_id, election_id, received_on, cents, entered_by)
-          select {heavy}, {election}, '2024-01-10', 1, 1 from generate_series(1, {GIFTS})
-          returning *)
-        insert into part (gift_id, donor_id, cents) select id, donor_id, cents from entered
-        """)
+    load_gifts([(heavy, election, 1)] * GIFTS)
     call("/reports", {"through": "2024-01-31"})
 
     merge = propose(kind="merge", keep_id=other, duplicate_ids=[heavy])
@@ -86,10 +49,5 @@ def run_campaign():
     assert entries_made(f"{move}/approve", method="POST") == 2
 
 
-server = subprocess.Popen([os.environ["PROGRAM"]], env={**os.environ, "ADMIN_TOKEN": TOKEN})
-try:
-    wait_until_up()
+with serving():
     run_campaign()
-finally:
-    server.terminate()
-    server.wait()

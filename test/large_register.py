@@ -1,31 +1,18 @@
 #!/usr/bin/env python3
 """Lists and searches 20,000 records, and compares the answers with a plain version's."""
-import json
-import os
 import random
-import subprocess
 import time
-import urllib.request
 from collections import defaultdict
 from concurrent.futures import ThreadPoolExecutor
 from itertools import combinations
 
-TOKEN = "the-treasurers-token-for-this-test"
+from harness import call, load_donors, load_gifts, serving, sql
+
 RECORDS = 20_000
 LIMIT = 1000
 FIRST = "A Ann Anna Annie Bo Bob Cy Di Eve J Jo Joan John José Lu Mary Max Pat Sam Zoé".split()
 LAST = [start + end for start in "Ab Bel Cor Dun Él Fair Gar Hol Kin Lan".split()
         for end in "by den ford ham ley man more son ton well".split()]
-
-
-def call(path, body=None):
-    request = urllib.request.Request(
-        os.environ["URL"] + path,
-        data=None if body is None else json.dumps(body).encode(),
-        headers={"Authorization": f"Bearer {TOKEN}", "Content-Type": "application/json"},
-    )
-    with urllib.request.urlopen(request, timeout=60) as reply:
-        return json.load(reply)
 
 
 def timed(path):
@@ -37,31 +24,12 @@ def timed(path):
     return page
 
 
-def wait_until_up():
-    for _ in range(300):
-        try:
-            return call("/elections")
-        except OSError:
-            time.sleep(0.1)
-    raise SystemExit("the server didn't start")
-
-
 def enter(records):
-    """Each record has one gift. Entering them one by one would take minutes."""
-    rows = "".join(f"{number}\t{first} {last}\t{address}\t{cents}\n"
-                   for number, first, last, address, cents in records)
-    script = f"""
-        create temp table entry (id bigint, name text, address text, cents bigint);
-        copy entry from stdin (null '');\n{rows}\\.
-        insert into donor (id, name, address) select id, name, address from entry;
-        analyze donor;
-        insert into gift (id, donor_id, election_id, received_on, cents, entered_by)
-          select id, id, 1, '2024-01-10', cents, 1 from entry;
-        insert into part (gift_id, donor_id, cents) select id, id, cents from entry;
-        analyze gift, part
-        """
-    subprocess.run(["psql", "-Xq1f-", "-vON_ERROR_STOP=1", os.environ["DATABASE_URL"]],
-                   input=script.encode(), env={**os.environ, "PGCLIENTENCODING": "utf8"}, check=True)
+    """Each record has one gift, and its number is the id that it gets."""
+    load_donors((f"{first} {last}", address) for _, first, last, address, _ in records)
+    sql("analyze donor")
+    load_gifts((number, 1, cents) for number, *_, cents in records)
+    sql("analyze gift, part")
 
 
 def plain_pairs(records):
@@ -106,16 +74,11 @@ def run_campaign():
             assert pairs_on(page) == expected[:500]
 
     # These make 18 million pairs, so each list takes more than a request's usual CPU time.
-    enter((RECORDS + number, "Ann", "Lee", "1 Oak St", LIMIT) for number in range(1, 6001))
+    enter([(RECORDS + number, "Ann", "Lee", "1 Oak St", LIMIT) for number in range(1, 6001)])
     with ThreadPoolExecutor(12) as readers:
         for page in readers.map(call, ["/duplicates?limit=1"] * 12):
             assert pairs_on(page) == [("strong", LIMIT, RECORDS + 1, RECORDS + 2)]
 
 
-server = subprocess.Popen([os.environ["PROGRAM"]], env={**os.environ, "ADMIN_TOKEN": TOKEN})
-try:
-    wait_until_up()
+with serving():
     run_campaign()
-finally:
-    server.terminate()
-    server.wait()

@@ -3,44 +3,18 @@
 
 An idle database gathers statistics within minutes. This has it do so at once, unless IDLE_SECONDS is set.
 """
-import json
 import os
-import subprocess
 import time
-import urllib.request
 from concurrent.futures import ThreadPoolExecutor
 
-TOKEN = "the-treasurers-token-for-this-test"
+from harness import call, load_donors, load_gifts, serving, sql
+
 DONORS = 30_000
-
-
-def call(path, body=None, method=None):
-    request = urllib.request.Request(
-        os.environ["URL"] + path,
-        data=None if body is None else json.dumps(body).encode(),
-        headers={"Authorization": f"Bearer {TOKEN}", "Content-Type": "application/json"},
-        method=method,
-    )
-    with urllib.request.urlopen(request, timeout=120) as reply:
-        return json.load(reply)
-
-
-def sql(statement):
-    return subprocess.check_output(["psql", "-XAtc", statement, os.environ["DATABASE_URL"]], text=True)
-
-
-def wait_until_up():
-    for _ in range(300):
-        try:
-            return call("/elections")
-        except OSError:
-            time.sleep(0.1)
-    raise SystemExit("the server didn't start")
 
 
 def seconds_to_set_limit(cents):
     started = time.monotonic()
-    call("/elections/1/limit", {"limit_cents": cents}, method="PUT")
+    call("/elections/1/limit", {"limit_cents": cents}, method="PUT", timeout=120)
     seconds = time.monotonic() - started
     print(f"{seconds:.1f} s for a limit of {cents}")
     return seconds
@@ -48,16 +22,12 @@ def seconds_to_set_limit(cents):
 
 def run_campaign():
     call("/elections", {"name": "Primary", "limit_cents": 100_000})
+    donors = range(1, DONORS + 1)
+    load_donors((f"Donor {donor}", "") for donor in donors)
+    sql("analyze donor")
+    load_gifts((donor, 1, 50_000) for donor in donors)
+    sql("analyze gift, part")
 
-    # Entering these one by one would take minutes.
-    sql(f"""
-        insert into donor (name) select 'Donor ' || n from generate_series(1, {DONORS}) n;
-        analyze donor;
-        insert into gift (donor_id, election_id, received_on, cents, entered_by)
-          select id, 1, '2026-05-01', 50000, 1 from donor;
-        insert into part (gift_id, donor_id, cents) select id, donor_id, cents from gift;
-        analyze gift, part
-        """)
     first = seconds_to_set_limit(1000)
     seconds_to_set_limit(100_000)
     if "IDLE_SECONDS" in os.environ:
@@ -75,10 +45,5 @@ def run_campaign():
     assert tasks == f"{DONORS}|10000\n"
 
 
-server = subprocess.Popen([os.environ["PROGRAM"]], env={**os.environ, "ADMIN_TOKEN": TOKEN})
-try:
-    wait_until_up()
+with serving():
     run_campaign()
-finally:
-    server.terminate()
-    server.wait()

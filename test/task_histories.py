@@ -4,13 +4,11 @@
 The database plans by its last statistics, and one change can put those far out of date. Whatever they say,
 a change has to read only a few rows for each gift. This counts rows, since seconds depend on the machine.
 """
-import json
 import os
-import subprocess
 import time
-import urllib.request
 
-TOKEN = "the-treasurers-token-for-this-test"
+from harness import call, load_donors, load_gifts, serving, sql
+
 DONORS = 2000
 EARLIER_TASKS = 1000
 MOST_ROWS_READ = 800  # For each donor, in all. One change that read every task for each gift would add 2,000.
@@ -27,44 +25,13 @@ HISTORIES = {
 }
 
 
-def call(path, body=None, method=None):
-    request = urllib.request.Request(
-        os.environ["URL"] + path,
-        data=None if body is None else json.dumps(body).encode(),
-        headers={"Authorization": f"Bearer {TOKEN}", "Content-Type": "application/json"},
-        method=method,
-    )
-    with urllib.request.urlopen(request, timeout=120) as reply:
-        return json.load(reply)
-
-
-def sql(statement):
-    return subprocess.check_output(["psql", "-XAtc", statement, os.environ["DATABASE_URL"]], text=True)
-
-
-def wait_until_up():
-    for _ in range(300):
-        try:
-            return call("/elections")
-        except OSError:
-            time.sleep(0.1)
-    raise SystemExit("the server didn't start")
-
-
-def enter_gifts(count, donor, election, cents):
-    """`donor` is SQL, in which n is the gift's number."""
-    sql(f"""
-        with entered as (
-          insert into gift (donor_id, election_id, received_on, cents, entered_by)
-          select {donor}, {election}, '2024-01-10', {cents}, 1 from generate_series(1, {count}) n
-          returning *)
-        insert into part (gift_id, donor_id, cents) select id, donor_id, cents from entered;
-        analyze gift, part
-        """)
+def enter_gifts(donors, election, cents):
+    load_gifts((donor, election, cents) for donor in donors)
+    sql("analyze gift, part")
 
 
 def set_limit(election, cents):
-    call(f"/elections/{election}/limit", {"limit_cents": cents}, method="PUT")
+    call(f"/elections/{election}/limit", {"limit_cents": cents}, method="PUT", timeout=120)
 
 
 def enact(**change):
@@ -81,13 +48,14 @@ def open_tasks(election):
 
 def run_campaign(history):
     sql("alter table refund set (autovacuum_enabled = off)")
-    sql(f"insert into donor (name) select 'Donor' from generate_series(1, {DONORS}); analyze donor")
+    load_donors([("Donor", "")] * DONORS)
+    sql("analyze donor")
     for name, limit in [("Primary", 1000), ("Earlier", 1000), ("Runoff", DONORS)]:
         call("/elections", {"name": name, "limit_cents": limit})
-    enter_gifts(DONORS, "n", election=1, cents=500)
-    enter_gifts(EARLIER_TASKS, "n", election=2, cents=1000)
-    enter_gifts(1, "2", election=3, cents=DONORS)
-    enter_gifts(DONORS, "1", election=3, cents=1)  # Merging 1 and 2 gives each of these a task.
+    enter_gifts(range(1, DONORS + 1), election=1, cents=500)
+    enter_gifts(range(1, EARLIER_TASKS + 1), election=2, cents=1000)
+    enter_gifts([2], election=3, cents=DONORS)
+    enter_gifts([1] * DONORS, election=3, cents=1)  # Merging 1 and 2 gives each of these a task.
     if history is not None:
         set_limit(2, 900)
         sql(history)
@@ -126,14 +94,9 @@ def rows_per_donor(name, history):
     sql(f"create schema after_{name}")
     url = os.environ["DATABASE_URL"]
     url += f"{'&' if '?' in url else '?'}schema=after_{name}"
-    server = subprocess.Popen([os.environ["PROGRAM"]], env={**os.environ, "ADMIN_TOKEN": TOKEN, "DATABASE_URL": url})
     os.environ["PGOPTIONS"] = f"-c search_path=after_{name}"
-    try:
-        wait_until_up()
+    with serving(DATABASE_URL=url):
         run_campaign(history)
-    finally:
-        server.terminate()
-        server.wait()
     return rows_read() // DONORS
 
 
