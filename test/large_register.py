@@ -73,11 +73,14 @@ def run_campaign():
         for page in readers.map(call, ["/duplicates"] * 24):
             assert pairs_on(page) == expected[:500]
 
-    # These make 18 million pairs, so each list takes more than a request's usual CPU time.
-    enter([(RECORDS + number, "Ann", "Lee", "1 Oak St", LIMIT) for number in range(1, 6001)])
-    with ThreadPoolExecutor(12) as readers:
-        for page in readers.map(call, ["/duplicates?limit=1"] * 12):
-            assert pairs_on(page) == [("strong", LIMIT, RECORDS + 1, RECORDS + 2)]
+    # 3,000 namesakes make each list take more than a request's usual CPU time, and 6,000, with 18 million
+    # pairs, make it outlast a usual snapshot. Twelve of those at once would need half of their 30 s even
+    # with every core, and other scripts run beside this one.
+    for first, at_once in [(RECORDS + 1, 12), (RECORDS + 3001, 4)]:
+        enter([(number, "Ann", "Lee", "1 Oak St", LIMIT) for number in range(first, first + 3000)])
+        with ThreadPoolExecutor(at_once) as readers:
+            for page in readers.map(call, ["/duplicates?limit=1"] * at_once):
+                assert pairs_on(page) == [("strong", LIMIT, RECORDS + 1, RECORDS + 2)]
 
 
 with serving():
