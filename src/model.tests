@@ -60,6 +60,9 @@ pub fn Change.named(self) -> List<Int> {
   }
 }
 
+// A pending proposal.
+pub data Waiting { id: Int, change: Change, is_agreed: Bool = false }
+
 pub data Model {
   limits: Map<Int, Int> = Map(),
   records: Map<Int, Details> = Map(),
@@ -70,6 +73,8 @@ pub data Model {
   repayments: List<Repayment> = [],
   pledges: List<Pledge> = [],
   installments: List<Installment> = [],
+  waiting: List<Waiting> = [],
+  filed_through: Int = 0,
   reattributed: Set<Int> = Set(),
   past_donors: Map<Int, List<Int>> = Map(),  // The records that each gift was corrected away from.
 }
@@ -88,6 +93,30 @@ pub fn Model.details(self, person: Int) -> Details {
   details
 }
 
+// Returns the code of any refusal.
+pub fn Model.set_details(edit self, donor: Int, take new: Details, is_volunteer: Bool) -> Literal? {
+  (before, person) = (@records[donor], @person(donor))
+  if is_volunteer {
+    if new.name != before.name and @is_reported(person) { return "name_is_reported" }
+    if (new.name, new.address) != (before.name, before.address) and @awaits(person) {
+      return "needs_treasurer"
+    }
+  }
+
+  @records[donor] = new
+  none
+}
+
+fn Model.is_reported(self, person: Int) -> Bool {
+  @lines(0, @filed_through).any(line => line.person_id == person)
+}
+
+// Whether the person is owed a refund, or a pending proposal names any of their records.
+fn Model.awaits(self, person: Int) -> Bool {
+  named = @waiting.flat_map(proposal => proposal.change.named())
+  (named + @owed().map(owed => owed.donor)).any(donor => @person(donor) == person)
+}
+
 // Returns each of the person's marriages or distinctions, with the other person.
 fn Model.others(self, ties: Map<Int, (Int, Int)>, person: Int) -> List<(Int, Int)> {
   var others = List<(Int, Int)>()
@@ -102,12 +131,22 @@ fn Model.others(self, ties: Map<Int, (Int, Int)>, person: Int) -> List<(Int, Int
 pub fn Model.spouses(self, person: Int) -> List<(Int, Int)> { @others(@marriages, person) }
 pub fn Model.distinct_from(self, person: Int) -> List<(Int, Int)> { @others(@distinctions, person) }
 
-pub fn Model.are_distinct(self, one: Int, other: Int) -> Bool {
+fn Model.are_distinct(self, one: Int, other: Int) -> Bool {
   @distinct_from(@person(one)).any(((_, person)) => person == @person(other))
 }
 
 pub fn Model.are_married(self, one: Int, other: Int) -> Bool {
   @spouses(@person(one)).any(((_, spouse)) => spouse == @person(other))
+}
+
+pub fn Model.marriage_conflict(self, one: Int, other: Int) -> Literal? {
+  if @person(one) == @person(other) { return "same_person" }
+  if @are_married(one, other) { "married" } else { none }
+}
+
+pub fn Model.distinction_conflict(self, one: Int, other: Int) -> Literal? {
+  if @person(one) == @person(other) { return "same_person" }
+  if @are_distinct(one, other) { "distinct" } else { none }
 }
 
 pub fn Model.held(self, share: Share) -> Int {
@@ -116,6 +155,7 @@ pub fn Model.held(self, share: Share) -> Int {
 }
 
 fn Model.is_void(self, gift: Int) -> Bool { not @shares.any(share => share.gift == gift) }
+fn Model.is_refunded(self, gift: Int) -> Bool { @repayments.any(paid => paid.gift == gift) }
 
 fn Model.find_share(self, gift: Int, donor: Int) -> Int? {
   @shares.find_where(share => share.gift == gift and share.donor == donor)
@@ -158,10 +198,27 @@ pub fn Model.apply(edit self, change: Change) {
   }
 }
 
+// Returns the code of any refusal. A proposal that's refused goes on waiting, and may fit later.
+pub fn Model.approve(edit self, at: Int) -> Literal? {
+  if @conflict(@waiting[at].change) is some(code) { return code }
+  if @waiting[at].change is :move(..) and not @waiting[at].is_agreed { return "needs_agreement" }
+
+  approved = @waiting.remove(at)
+  @apply(approved.change)
+  none
+}
+
+// Returns false if it's refused.
+pub fn Model.void(edit self, gift: Int) -> Bool {
+  if @is_refunded(gift) { return false }
+  @shares.retain(share => share.gift != gift)
+  true
+}
+
 // Returns the code of any refusal. A correction leaves no share under the record that had the gift.
 pub fn Model.correct(edit self, gift: Int, donor: Int) -> Literal? {
   at = @shares.find_where(share => share.gift == gift) else return "void"
-  if @repayments.any(paid => paid.gift == gift) { return "refunded" }
+  if @is_refunded(gift) { return "refunded" }
   if @reattributed.has(gift) { return "reattributed" }
 
   ever_under = (@past_donors.get(gift) else []) + [@shares[at].donor]
@@ -186,7 +243,7 @@ pub fn Model.shares_of(self, person: Int) -> List<Share> {
 }
 
 // This is negative if they may give more.
-pub fn Model.over_limit(self, person: Int, election: Int) -> Int {
+fn Model.over_limit(self, person: Int, election: Int) -> Int {
   counted = @shares_of(person).filter(share => share.election == election)
   counted.sum(share => @held(share)) - @limits[election]
 }
@@ -207,6 +264,22 @@ pub fn Model.owed(self) -> List<Share> {
   }
 
   owed
+}
+
+pub fn Model.owed_on(self, gift: Int, donor: Int) -> Share? {
+  @owed().first_where(owed => owed.gift == gift and owed.donor == donor)
+}
+
+// Whatever became of its task, a check is recorded once, and exactly if its money is still owed.
+// Returns false if it's refused.
+pub fn Model.repay(edit self, id: Int, gift: Int, donor: Int, cents: Int, day: Int) -> Bool {
+  owed = @owed_on(gift, donor) else return false
+  if cents > owed.cents or @repayments.any(paid => paid.id == id) { return false }
+
+  Details { name, address, .. } = @details(@person(donor))
+  to = Payee { name, address }
+  @repayments.push(Repayment { id, gift, election: owed.election, day, donor, cents, to })
+  true
 }
 
 pub data Standing is Json { id: Int, name: Text, excess_cents: Int }
@@ -260,12 +333,42 @@ fn Model.records_of(self, person: Int) -> List<Int> {
   @records.keys().filter(donor => @person(donor) == person)
 }
 
+// Whether that record's gift to that election may name the pledge.
+pub fn Model.may_name(self, pledge: Pledge, donor: Int, election: Int) -> Bool {
+  @person(pledge.donor) == @person(donor) and pledge.election == election
+}
+
+pub fn Model.pledges_of(self, person: Int) -> List<Pledge> {
+  @pledges.filter(pledge => @person(pledge.donor) == person)
+}
+
 pub fn Model.outstanding(self, pledge: Pledge) -> Int {
   if pledge.is_canceled { return 0 }
   counted = @installments
     .filter(paid => paid.pledge == pledge.id and not @is_void(paid.gift))
     .filter(paid => @person(paid.donor) == @person(pledge.donor))
   max(pledge.cents - counted.sum(paid => paid.cents), 0)
+}
+
+pub data Allowance is Json {
+  held_cents: Int,
+  remaining_cents: Int,
+  excess_cents: Int,
+  pledged_cents: Int,
+  pledged_over_limit_cents: Int,
+}
+
+pub fn Model.allowance(self, person: Int, election: Int) -> Allowance {
+  over = @over_limit(person, election)
+  promised = @pledges_of(person).filter(pledge => pledge.election == election)
+  pledged_cents = promised.sum(pledge => @outstanding(pledge))
+  Allowance {
+    held_cents: @limits[election] + over,
+    remaining_cents: max(-over, 0),
+    excess_cents: max(over, 0),
+    pledged_cents,
+    pledged_over_limit_cents: max(over + pledged_cents, 0) - max(over, 0),
+  }
 }
 
 // Returns the lines that a report on those days should have.

@@ -6,8 +6,8 @@ import sql { Row }
 import server/scenarios { Reply, TestClient }
 import server/test_db
 import ./model {
-  Change, Details, Duplicate, Installment, Line, Model, Payee, Pledge, Repayment, Share, Standing,
-  donor_count, election_count, in_report_order, january,
+  Allowance, Change, Details, Duplicate, Installment, Line, Model, Payee, Pledge, Share, Standing,
+  Waiting, donor_count, election_count, in_report_order, january,
 }
 import ./scene {
   add_election, agree, approve, correct_gift, created, distinguish, enact, enter_donor,
@@ -22,14 +22,12 @@ with Keys, keys.KeyChecks = test_keys()
 const last_day = 8  // So few that gifts often share a day, or fall on a report's last.
 
 data Filed { id: Int, after: Int, through: Int, body: Text }
-data Waiting { id: Int, change: Change, needs_agreement: Bool }
 
 type Run {
   volunteer: TestClient,
   rng: random.Rng,
   model: Model = Model {},
   filed: List<Filed> = [],
-  waiting: List<Waiting> = [],
 }
 
 fn Run.between(edit self, low: Int, high: Int) -> Int { low + @rng.below(high - low + 1) }
@@ -41,7 +39,7 @@ fn Run.give_gift(edit self, donor: Int, election: Int, toward: Pledge?) {
   (day, cents) = (@between(1, last_day), @between(1, 900))
   reply = send_gift(@volunteer, donor, cents, january(day), election, toward?.id)
   if toward is some(pledge) {
-    if @model.person(pledge.donor) != @model.person(donor) or pledge.election != election {
+    if not @model.may_name(pledge, donor, election) {
       expect refusal(reply) == "409 wrong_pledge"
       return
     }
@@ -94,14 +92,9 @@ fn Run.correct_details(edit self) {
   body = json.object().put("name", name).put("address", address).put("occupation", occupation)
   sender = if is_volunteer { @volunteer } else { treasurer() }
   reply = sender.patch("/donors/{donor}", body.put("employer", employer).finish())
-  (before, person) = (@model.records[donor], @model.person(donor))
-  if is_volunteer and name != before.name and @is_reported(person) {
-    expect refusal(reply) == "403 name_is_reported"
-  } else if is_volunteer and (name, address) != (before.name, before.address) and @awaits(person) {
-    expect refusal(reply) == "403 needs_treasurer"
-  } else {
-    expect reply.status() == 200
-    @model.records[donor] = Details { name, address, occupation, employer }
+  match @model.set_details(donor, Details { name, address, occupation, employer }, is_volunteer) {
+    some(code) => expect refusal(reply) == "403 {code}"
+    none => expect reply.status() == 200
   }
 }
 
@@ -131,25 +124,12 @@ fn Run.merge_listed(edit self) {
   @model.apply(:merge(keep, [duplicate]))
 }
 
-fn Run.is_reported(self, person: Int) -> Bool {
-  @filed.any(report => amended_lines(report).any(line => line.person_id == person))
-}
-
-// Whether the person is owed a refund, or a pending proposal names any of their records.
-fn Run.awaits(self, person: Int) -> Bool {
-  named = @waiting.flat_map(proposal => proposal.change.named())
-  (named + @model.owed().map(owed => owed.donor)).any(donor => @model.person(donor) == person)
-}
-
 fn Run.marry_two(edit self) {
   (one, other) = (@any_donor(), @any_donor())
   reply = marry(@volunteer, one, other)
-  if @model.person(one) == @model.person(other) {
-    expect refusal(reply) == "409 same_person"
-  } else if @model.are_married(one, other) {
-    expect refusal(reply) == "409 married"
-  } else {
-    @model.marriages[created(reply)] = (one, other)
+  match @model.marriage_conflict(one, other) {
+    some(code) => expect refusal(reply) == "409 {code}"
+    none => @model.marriages[created(reply)] = (one, other)
   }
 }
 
@@ -162,12 +142,9 @@ fn Run.remove_marriage(edit self) {
 fn Run.distinguish_two(edit self) {
   (one, other) = (@any_donor(), @any_donor())
   reply = distinguish(treasurer(), one, other)
-  if @model.person(one) == @model.person(other) {
-    expect refusal(reply) == "409 same_person"
-  } else if @model.are_distinct(one, other) {
-    expect refusal(reply) == "409 distinct"
-  } else {
-    @model.distinctions[created(reply)] = (one, other)
+  match @model.distinction_conflict(one, other) {
+    some(code) => expect refusal(reply) == "409 {code}"
+    none => @model.distinctions[created(reply)] = (one, other)
   }
 }
 
@@ -217,18 +194,18 @@ fn Run.propose(edit self, take change: Change) {
     return
   }
 
-  @waiting.push(Waiting { id: created(reply), needs_agreement: change is :move(..), change })
+  @model.waiting.push(Waiting { id: created(reply), change })
   if @between(0, 1) == 0 {
-    @agree_to(@waiting.size - 1)
-    @try_approving(@waiting.size - 1)
+    @agree_to(@model.waiting.size - 1)
+    @try_approving(@model.waiting.size - 1)
   }
 }
 
 fn Run.agree_to(edit self, at: Int) {
-  edit proposal = @waiting[at]
-  if proposal.needs_agreement and proposal.change is :move(_, _, to, _) {
+  edit proposal = @model.waiting[at]
+  if not proposal.is_agreed and proposal.change is :move(_, _, to, _) {
     expect agree(@volunteer, proposal.id, to).status() == 200
-    proposal.needs_agreement = false
+    proposal.is_agreed = true
   }
 }
 
@@ -247,25 +224,20 @@ fn Run.compare_preview(self, proposal: Waiting) {
   expect json.decode<List<Standing>>(reply.json_at("after")) == changed.standings(named)
 }
 
-// A proposal that's refused goes on waiting, and may fit again later.
 fn Run.try_approving(edit self, at: Int) {
-  @compare_preview(@waiting[at])
-  reply = approve(@waiting[at].id)
-  if @model.conflict(@waiting[at].change) is some(code) {
-    expect refusal(reply) == "409 {code}"
-  } else if @waiting[at].needs_agreement {
-    expect refusal(reply) == "409 needs_agreement"
-  } else {
-    expect reply.status() == 200
-    @model.apply(@waiting.remove(at).change)
+  @compare_preview(@model.waiting[at])
+  reply = approve(@model.waiting[at].id)
+  match @model.approve(at) {
+    some(code) => expect refusal(reply) == "409 {code}"
+    none => expect reply.status() == 200
   }
 }
 
 fn Run.take_up_proposal(edit self) {
-  if @waiting.is_empty() { return }
-  at = @between(0, @waiting.size - 1)
+  if @model.waiting.is_empty() { return }
+  at = @between(0, @model.waiting.size - 1)
   if @between(1, 5) == 1 {
-    expect treasurer().post("/proposals/{@waiting.remove(at).id}/reject", "").status() == 200
+    expect treasurer().post("/proposals/{@model.waiting.remove(at).id}/reject", "").status() == 200
     return
   }
 
@@ -287,21 +259,14 @@ fn all_tasks() -> List<StoredTask> {
 
 fn open_cents() -> Int { open_refunds().sum(((_, cents)) => cents) }
 
-// Whatever became of its task, a check is recorded once, and exactly if its money is still owed.
 fn Run.try_paying(edit self, task: StoredTask) {
   StoredTask { id, gift, donor, cents, .. } = task
-  all_owed = @model.owed()
-  on_part = all_owed.first_where(owed => owed.gift == gift and owed.donor == donor)
-  (day, open_before) = (@between(on_part?.day else 1, last_day), open_cents())
+  first_day = @model.owed_on(gift, donor)?.day else 1
+  (day, open_before) = (@between(first_day, last_day), open_cents())
   reply = pay(id, january(day))
-  is_paid = @model.repayments.any(paid => paid.id == id)
-  if on_part is some(owed) and cents <= owed.cents and not is_paid {
+  if @model.repay(id, gift, donor, cents, day) {
     expect reply.status() == 200
     expect open_cents() == open_before - cents
-
-    Details { name, address, .. } = @model.details(@model.person(donor))
-    to = Payee { name, address }
-    @model.repayments.push(Repayment { id, gift, election: owed.election, day, donor, cents, to })
   } else {
     expect refusal(reply) == "409 not_open"
   }
@@ -319,9 +284,8 @@ fn Run.void_gift(edit self) {
   if @model.shares.is_empty() { return }
   at = @between(0, @model.shares.size - 1)
   gift = @model.shares[at].gift
-  is_refunded = @model.repayments.any(paid => paid.gift == gift)
-  expect treasurer().post("/gifts/{gift}/void", "").status() == if is_refunded { 409 } else { 200 }
-  if not is_refunded { @model.shares.retain(share => share.gift != gift) }
+  status = if @model.void(gift) { 200 } else { 409 }
+  expect treasurer().post("/gifts/{gift}/void", "").status() == status
 }
 
 fn Run.correct_donor_of(edit self, gift: Int) {
@@ -340,11 +304,12 @@ fn Run.change_limit(edit self) {
 }
 
 fn Run.file_report(edit self) {
-  after = @filed.last()?.through else 0
+  after = @model.filed_through
   if after >= last_day { return }
 
   through = after + @between(1, 4)
   id = created(file_through(january(through)))
+  @model.filed_through = through
   @filed.push(Filed { id, after, through, body: treasurer().get("/reports/{id}/lines").body })
 }
 
@@ -413,20 +378,12 @@ fn Run.compare_view(self, donor: Int) {
   expect pairs_in(view, "gifts", "cents", "refunded_cents")
     == shares.map(share => (share.cents, share.cents - @model.held(share)))
 
-  pledges = @model.pledges.filter(pledge => @model.person(pledge.donor) == person)
   expect pairs_in(view, "pledges", "id", "outstanding_cents")
-    == pledges.map(pledge => (pledge.id, @model.outstanding(pledge)))
+    == @model.pledges_of(person).map(pledge => (pledge.id, @model.outstanding(pledge)))
 
   for election in 1..=election_count {
-    (at, over) = ("allowances.{election - 1}", @model.over_limit(person, election))
-    pledged = pledges
-      .filter(pledge => pledge.election == election)
-      .sum(pledge => @model.outstanding(pledge))
-    expect view.int_at("{at}.held_cents") == @model.limits[election] + over
-    expect view.int_at("{at}.remaining_cents") == max(-over, 0)
-    expect view.int_at("{at}.excess_cents") == max(over, 0)
-    expect view.int_at("{at}.pledged_cents") == pledged
-    expect view.int_at("{at}.pledged_over_limit_cents") == max(over + pledged, 0) - max(over, 0)
+    expect json.decode<Allowance>(view.json_at("allowances.{election - 1}"))
+      == @model.allowance(person, election)
   }
 }
 
