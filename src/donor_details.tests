@@ -159,9 +159,7 @@ test "a volunteer can change no name or address of just the people who wait for 
   wait = each(Wait.all)
   with_campaign(volunteer => {
     // Records 1 to 4 are people, and records 5 to 8 are merged into them in that order.
-    for _ in 1..=8 {
-      _ = created(volunteer.post("/donors", `{"name":"Ann","address":"1 Elm St"}`))
-    }
+    for _ in 1..=8 { _ = enter_donor(volunteer, "Ann", "1 Elm St") }
 
     for kept in 1..=4 { enact(propose_merge(volunteer, kept, [kept + 4])) }
     _ = created(marry(volunteer, 1, 2))

@@ -1,4 +1,3 @@
-import json
 import keys
 import tasks
 import server/scenarios { Reply, TestClient, set_peer }
@@ -10,10 +9,6 @@ import ./scene {
 
 with scenarios
 with Keys, keys.KeyChecks = test_keys()
-
-fn enter_at(by: TestClient, name: Str, address: Str) -> Int {
-  created(by.post("/donors", json.object().put("name", name).put("address", address).finish()))
-}
 
 // Returns each pair as in "1 2 weak 500".
 fn pairs_on(page: Reply) -> List<Text> {
@@ -46,7 +41,8 @@ test "three small donors are listed in pairs, until they're merged" {
 test "a name with an invisible character in it is matched and found, and reads as it was sent" {
   with_three_donors(volunteer => {
     name: Str = "Ann L\u{ad}ee"
-    expect volunteer.get("/donors/{enter_at(volunteer, name, "1 Elm St")}").text_at("name") == name
+    expect volunteer.get("/donors/{enter_donor(volunteer, name, "1 Elm St")}").text_at("name")
+      == name
     expect listed() == ["1 4 strong 0"]
     expect found_by("ann lee") == [1, 4]
   })
@@ -61,7 +57,7 @@ test "names match however they were written, and still read as they were entered
       ("J. O'Neil", "7 Pine Ave"),
       ("Joan O'Neil", "12 Elm St"),
     ]
-    for (name, address) in entered { _ = enter_at(volunteer, name, address) }
+    for (name, address) in entered { _ = enter_donor(volunteer, name, address) }
     for _ in 0..2 { _ = enter_donor(volunteer, "???") }
 
     expect listed() == ["1 2 strong 0", "1 3 weak 0", "2 3 weak 0"]
@@ -94,10 +90,10 @@ test "new excess covers every election, and follows payments, limits and voids" 
 
 fn enter_four_bo_rays(by: TestClient) {
   for _ in 0..2 {
-    _ = give(by, enter_at(by, "Bo Ray", "1 Elm St"), 100, "2026-05-01")
+    _ = give(by, enter_donor(by, "Bo Ray", "1 Elm St"), 100, "2026-05-01")
   }
 
-  _ = give(by, enter_at(by, "Bo Ray", "2 Oak St"), 950, "2026-05-01")
+  _ = give(by, enter_donor(by, "Bo Ray", "2 Oak St"), 950, "2026-05-01")
   _ = give(by, enter_donor(by, "Bo Ray"), 600, "2026-05-01")
 }
 
@@ -168,8 +164,8 @@ test "people who are recorded as different aren't listed or merged, whichever re
 
 test "people match by any of their records as those now stand, unless they're married" {
   with_campaign(volunteer => {
-    _ = enter_at(volunteer, "Ann Lee", "1 Elm St")
-    for name in ["Ann Park", "A. Park"] { _ = enter_at(volunteer, name, "2 Oak St") }
+    _ = enter_donor(volunteer, "Ann Lee", "1 Elm St")
+    for name in ["Ann Park", "A. Park"] { _ = enter_donor(volunteer, name, "2 Oak St") }
     enact(propose_merge(volunteer, 1, [2]))
     expect listed() == ["1 3 strong 0"] and listed("donor_id=2") == listed()
 

@@ -240,8 +240,8 @@ test "the database won't let a paid refund be erased, repeated or put on another
 
 test "a refund shows who was paid, whatever becomes of their records" {
   with_campaign(volunteer => {
-    ann = created(volunteer.post("/donors", `{"name":"Ann Lee","address":"1 Elm St"}`))
-    anne = created(volunteer.post("/donors", `{"name":"Anne Li","address":"2 Oak St"}`))
+    ann = enter_donor(volunteer, "Ann Lee", "1 Elm St")
+    anne = enter_donor(volunteer, "Anne Li", "2 Oak St")
     _ = (give(volunteer, ann, 800, "2026-03-01"), give(volunteer, anne, 800, "2026-05-01"))
     enact(propose_merge(volunteer, ann, [anne]))
     expect open_refunds() == [(2, 600)] and not volunteer.get("/refunds").contains("paid_to")

@@ -45,7 +45,7 @@ pub fn with_campaign(scene: fn(TestClient)) {
 pub fn with_three_donors(scene: fn(TestClient)) {
   with_campaign(volunteer => {
     set_limit(100_000)
-    _ = created(volunteer.post("/donors", `{"name":"Ann Lee","address":"1 Elm St"}`))
+    _ = enter_donor(volunteer, "Ann Lee", "1 Elm St")
     _ = (enter_donor(volunteer, "Bob Lee"), enter_donor(volunteer, "Cy Fox"))
     scene(volunteer)
   })
@@ -65,8 +65,10 @@ pub fn add_election(name: Str, limit_cents: Int) -> Int {
   created(treasurer().post("/elections", body))
 }
 
-pub fn enter_donor(by: TestClient, name: Str) -> Int {
-  created(by.post("/donors", json.object().put("name", name).finish()))
+pub fn enter_donor(by: TestClient, name: Str, address: Str? = none) -> Int {
+  var body = json.object().put("name", name)
+  if address is some(place) { body = body.put("address", place) }
+  created(by.post("/donors", body.finish()))
 }
 
 pub fn send_gift(
