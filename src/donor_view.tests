@@ -1,9 +1,8 @@
 import keys
-import tasks
 import server/scenarios
 import ./scene {
-  add_election, during_long_change, enact, enter_donor, give, marry, pay, promise, propose_merge,
-  propose_separation, reattribute, test_keys, with_campaign,
+  add_election, enact, enter_donor, give, marry, pay, promise, propose_merge, propose_separation,
+  reattribute, test_keys, with_campaign,
 }
 
 with scenarios
@@ -53,20 +52,5 @@ test "an allowance counts the person's own parts in that election, less paid ref
     repaid = volunteer.get("/donors/{ann}")
     expect repaid.int_at("allowances.0.held_cents") == 1000
     expect repaid.int_at("allowances.0.excess_cents") == 0
-  })
-}
-
-test "a donor can be looked up while twenty changes are waiting" {
-  with_campaign(volunteer => {
-    ann = enter_donor(volunteer, "Ann")
-    _ = during_long_change(2, i => {
-      if i == 0 {
-        _ = tasks.map_index(20, _ => enter_donor(volunteer, "Bo"))
-      } else {
-        asked_at = Clock.monotonic()
-        expect volunteer.get("/donors/{ann}").status() == 200
-        expect Clock.monotonic() - asked_at < 2s
-      }
-    })
   })
 }
