@@ -1,5 +1,6 @@
 // A campaign's donor register, as an HTTP API on Postgres. Any number of copies can share the
-// database.
+// database. README.md explains the words that are used here, and database.stet says where to find
+// the rules that the database keeps.
 //
 // What must never happen, and what stops it:
 // - A volunteer does the treasurer's work. Each such handler takes a `Treasurer`, or a
@@ -19,8 +20,8 @@
 //   changes. The database holds all of it to its new donor's part, and lets nothing else be edited.
 // - A record is counted with the wrong person. The database refuses a link that wasn't approved, a
 //   loop, and a kept record that isn't the end of its chain.
-// - Two records that are recorded as different become one person. `Merge.verify` refuses, and so
-//   does the database.
+// - Two records that are recorded as married or as different become one person. `Merge.verify`
+//   refuses, and so does the database.
 // - A pair of duplicates is missed, or is listed when it can't be merged. `Register.pairs` works
 //   from one snapshot of the records, and is tested against comparing them all.
 // - A listed or previewed excess isn't what approval gives. `limits.totals_foretell_tasks` is
